@@ -1,0 +1,175 @@
+// Finds the longest match among several patterns, with one deterministic automaton for them all.
+import ./notation { Part, Range, last_code_point }
+
+const dead_state = 0
+const start_state = 1
+
+// How many bytes apart a search leaves its footprints.
+const footprint_spacing = 64
+
+pub type Lexer {
+  alphabet: Alphabet,
+  // A row for each state, with the next state for each band of the alphabet.
+  moves: List<u32>,
+  // For each state, the first pattern that matches if the text stops there.
+  accepted: List<Size?>,
+}
+
+pub data Match { pattern: Size, end: Size }
+
+// The (offset, state) pairs that searches of one text have passed through. A search that meets an
+// earlier one's footprint can stop, since that one found no match beyond it. Otherwise a text with
+// many unclosed comments would be read to its end for each of them.
+pub data Footprints { seen: Set<(Size, u32)> = Set() }
+
+// Each pattern is a definition's parts, and has no names in it.
+pub fn Lexer.new(patterns: [List<Part>]) -> Lexer {
+  var automaton = Automaton {}, entries = List<Size>()
+  for index, parts in patterns { entries.push(automaton.add_pattern(parts, index)) }
+  var lexer = Lexer { alphabet: Alphabet(automaton), moves: [], accepted: [] }
+
+  // Each of the lexer's states stands for a set of the automaton's nodes.
+  var subsets: List<List<Size>> = [[], entries]
+  var states = Map<List<Size>, u32>.of_pairs([([], dead_state)])
+  while lexer.accepted.size < subsets.size {
+    nodes = automaton.closure(subsets[lexer.accepted.size])
+    lexer.accepted.push(nodes.filter_map(node => automaton.nodes[node].accepts).min())
+    for subset in automaton.targets_by_band(nodes, lexer.alphabet) {
+      if not states.has(subset) {
+        states[subset] = u32(subsets.size)
+        subsets.push(subset)
+      }
+
+      lexer.moves.push(states[subset])
+    }
+  }
+
+  lexer
+}
+
+// Returns the longest match at `start` that isn't empty. A tie goes to the earlier pattern. The
+// calls that share footprints must be for one text, and none may start inside an earlier match.
+pub fn Lexer.longest_match(self, text: Str, start: Size, edit footprints: Footprints) -> Match? {
+  var state: u32 = start_state, offset = start, longest: Match? = none
+  while offset < text.size {
+    (band, width) = @alphabet.band_at(text, offset)
+    state = @moves[Int(state) * @alphabet.starts.size + band]
+    if state == dead_state { break }
+    offset += width
+    if offset % footprint_spacing < width and not footprints.seen.add((offset, state)) { break }
+    if @accepted[state] is some(pattern) { longest = Match { pattern, end: offset } }
+  }
+
+  longest
+}
+
+// Returns the first pattern that matches the empty text.
+pub fn Lexer.empty_pattern(self) -> Size? { @accepted[start_state] }
+
+// Splits the code points into bands, whose members no pattern tells apart.
+type Alphabet { starts: List<Int>, ascii_bands: List<Size> }
+
+fn Alphabet.new(automaton: Automaton) -> Alphabet {
+  var edges = Set.of([0])
+  for node in automaton.nodes {
+    for range in node.ranges { edges.extend([range.low, range.high + 1]) }
+  }
+
+  starts = edges.keys().filter(edge => edge <= last_code_point).sorted()
+  Alphabet { ascii_bands: List.filled_by(128, code_point => band_of(starts, code_point)), starts }
+}
+
+fn band_of(starts: [Int], code_point: Int) -> Size {
+  starts.partition_point(start => start <= code_point) - 1
+}
+
+// Returns the band of the character at an offset, and its width in bytes.
+inline fn Alphabet.band_at(self, text: Str, offset: Size) -> (Size, Size) {
+  if text[offset] < 128 { return (@ascii_bands[text[offset]], 1) }
+  (character, width) = text.bytes.decode_char(offset) else panic("offsets are between characters")
+  (band_of(@starts, Int(character)), width)
+}
+
+// A nondeterministic automaton, made by Thompson's construction.
+type Automaton { nodes: List<Node> = [] }
+
+// A character in `ranges` leads to the next node, and `jumps` are taken without reading one.
+type Node { ranges: List<Range> = [], jumps: List<Size> = [], accepts: Size? = none }
+
+type Fragment { entry: Size, exit: Size }
+
+// Returns the node at which the pattern begins.
+fn Automaton.add_pattern(edit self, parts: [Part], pattern: Size) -> Size {
+  var fragments = List<Fragment>()
+  for part in parts {
+    entry = @nodes.size
+    match part.shape {
+      :literal(text) => for character in text.chars {
+        @nodes.push(Node { ranges: [Range { low: Int(character), high: Int(character) }] })
+      }
+      :class(ranges) => @nodes.push(Node { ranges })
+      :name(_) => panic("a pattern has no names")
+      :sequence(_) | :choice(_) | :repeat(_) => @nodes.push(Node {})
+    }
+
+    whole = Fragment { entry, exit: @nodes.size }
+    @nodes.push(Node {})
+    @connect(part, whole, fragments)
+    fragments.push(whole)
+  }
+
+  body = fragments[fragments.size - 1]
+  @nodes[body.exit].accepts = pattern
+  body.entry
+}
+
+// Adds the jumps between a part and the parts inside it. The two uses of x in `x x*` share their
+// nodes, which is harmless, as either one may be followed by the same things.
+fn Automaton.connect(edit self, part: Part, whole: Fragment, fragments: [Fragment]) {
+  match part.shape {
+    :literal(_) | :class(_) | :name(_) => {}
+    :sequence(items) => {
+      var previous = whole.entry
+      for item in items {
+        @nodes[previous].jumps.push(fragments[item].entry)
+        previous = fragments[item].exit
+      }
+
+      @nodes[previous].jumps.push(whole.exit)
+    }
+    :choice(alternatives) => for alternative in alternatives {
+      @nodes[whole.entry].jumps.push(fragments[alternative].entry)
+      @nodes[fragments[alternative].exit].jumps.push(whole.exit)
+    }
+    :repeat(body) => {
+      @nodes[whole.entry].jumps.extend([fragments[body].entry, whole.exit])
+      @nodes[fragments[body].exit].jumps.push(whole.entry)
+    }
+  }
+}
+
+// Returns the given nodes and all that their jumps lead to, in order.
+fn Automaton.closure(self, starts: [Size]) -> List<Size> {
+  var found = Set.of(starts), pending = copy starts
+  while pending.pop() is some(node) {
+    for target in @nodes[node].jumps {
+      if found.add(target) { pending.push(target) }
+    }
+  }
+
+  found.keys().sorted()
+}
+
+// Returns, for each band, the nodes that one of its characters leads to from the given nodes.
+fn Automaton.targets_by_band(self, nodes: [Size], alphabet: Alphabet) -> List<List<Size>> {
+  var targets = List.filled(alphabet.starts.size, List<Size>())
+  for node in nodes {
+    for range in @nodes[node].ranges {
+      for band in band_of(alphabet.starts, range.low)..=band_of(alphabet.starts, range.high) {
+        if targets[band].last() != node + 1 { targets[band].push(node + 1) }
+      }
+    }
+  }
+
+  targets
+}
