@@ -66,6 +66,9 @@ pub fn Lexer.longest_match(self, text: Str, start: Size, edit footprints: Footpr
 // Returns the first pattern that matches the empty text.
 pub fn Lexer.empty_pattern(self) -> Size? { @accepted[start_state] }
 
+// Returns whether there's any text for which this pattern is the one that wins.
+pub fn Lexer.can_find(self, pattern: Size) -> Bool { @accepted.has(pattern) }
+
 // Splits the code points into bands, whose members no pattern tells apart.
 type Alphabet { starts: List<Int>, ascii_bands: List<Size> }
 

@@ -1,12 +1,27 @@
 // The reasons why a grammar is refused.
 import scan
 
-pub type Problem = notation(Text)
+// Apart from `notation`, which holds a message, each Text is a name from the grammar.
+pub type Problem =
+  | notation(Text)
+  | no_rules
+  | defined_twice(Text)
+  | undefined(Text)
+  | unused_rule(Text)
+  | empty_token(Text)
+  | hidden_token(Text)
 
 Problem is Shown {
   fn text(self) -> Text {
     match self {
       :notation(message) => message
+      :no_rules => "a grammar needs at least one rule"
+      :defined_twice(name) => "{name} is defined twice"
+      :undefined(name) => "{name} isn't defined"
+      :unused_rule(name) => "{name} can't be reached from the first rule"
+      :empty_token(name) => "the token {name} matches the empty text"
+      :hidden_token(name) =>
+        "the token {name} matches nothing that an earlier or quoted one doesn't"
     }
   }
 }

@@ -1,0 +1,163 @@
+// Turns a grammar's definitions into numbered tokens, rules and nodes, with every name looked up.
+import graph { Graph }
+import ./lexer { Lexer }
+import ./notation { Definition, Part, read_definitions }
+import ./problems { GrammarError, Problem }
+import ./tokens { Token }
+
+const default_skip = `%skip = [ \t\r\n];`
+
+// A `token` is a position in `Grammar.tokens`, which is called its kind, and a `call` is a position
+// in `Grammar.rules`. The other cases hold positions in `Grammar.nodes`.
+pub type Shape = token(Size) | call(Size) | sequence(List<Size>) | choice(List<Size>) | repeat(Size)
+
+// `rule` is the rule that the node is written in. Offsets are in the grammar's text.
+pub data Node { shape: Shape, rule: Size, offset: Size }
+pub data Rule { name: Text, body: Size, offset: Size }
+
+pub type Grammar {
+  pub readonly source: Text,
+  // The literals, then the named tokens, then the end of the input.
+  pub readonly tokens: List<Token>,
+  pub readonly rules: List<Rule>,
+  // The last three are a call of the first rule, the end of the input, and those two in sequence.
+  pub readonly nodes: List<Node>,
+  // Its patterns are numbered like `tokens`, but the last one matches what's skipped.
+  pub readonly lexer: Lexer,
+}
+
+pub fn Grammar.new(source: Str) -> Grammar fails GrammarError {
+  definitions = read_definitions(source)
+  check_names(source, definitions)
+  rule_definitions = definitions.filter(definition => definition.role == :rule)
+  first_rule = rule_definitions.first() else fail GrammarError.at(source, 0, :no_rules)
+
+  var kinds = Map<Token, Size>(), patterns = List<List<Part>>()
+  for (token, pattern) in token_patterns(definitions) {
+    kinds[token] = patterns.size
+    patterns.push(pattern)
+  }
+
+  var names = Names { kinds, rules: Map() }
+  for index, definition in rule_definitions { names.rules[definition.name] = index }
+
+  var rules = List<Rule>(), nodes = List<Node>()
+  for rule, definition in rule_definitions {
+    base = nodes.size
+    for part in definition.parts {
+      nodes.push(Node { shape: names.resolve(source, part, base), rule, offset: part.offset })
+    }
+
+    rules.push(Rule { name: definition.name, body: nodes.size - 1, offset: definition.offset })
+  }
+
+  start = nodes.size
+  nodes.push(Node { shape: :call(0), rule: 0, offset: first_rule.offset })
+  nodes.push(Node { shape: :token(patterns.size - 1), rule: 0, offset: first_rule.end })
+  nodes.push(Node { shape: :sequence([start, start + 1]), rule: 0, offset: first_rule.offset })
+
+  grammar = Grammar { source, tokens: names.kinds.keys(), rules, nodes, lexer: Lexer(patterns) }
+  grammar.check_tokens(definitions)
+  grammar.check_rules_are_used()
+  grammar
+}
+
+pub fn Grammar.start_node(self) -> Size { @nodes.size - 3 }
+pub fn Grammar.end_node(self) -> Size { @nodes.size - 2 }
+pub fn Grammar.root_node(self) -> Size { @nodes.size - 1 }
+pub fn Grammar.end_kind(self) -> Size { @tokens.size - 1 }
+
+// Returns the nodes that are directly inside a node. Inside a call is the rule's body.
+pub fn Grammar.inside(self, node: Size) -> List<Size> {
+  match @nodes[node].shape {
+    :token(_) => []
+    :call(rule) => [@rules[rule].body]
+    :sequence(nodes) | :choice(nodes) => nodes
+    :repeat(body) => [body]
+  }
+}
+
+// Returns a graph with an edge from each node to those directly inside it.
+pub fn Grammar.containment(self) -> Graph {
+  Graph.filled_by(@nodes.size, (edit edges, node) => {
+    for inner in @inside(node) { edges.add(inner) }
+  })
+}
+
+pub fn Grammar.error_at(self, offset: Size, take problem: Problem) -> GrammarError {
+  GrammarError.at(@source, offset, problem)
+}
+
+fn check_names(source: Str, definitions: [Definition]) fails GrammarError {
+  var names = Set<Text>()
+  for definition in definitions {
+    if not names.add(definition.name) {
+      fail GrammarError.at(source, definition.offset, :defined_twice(definition.name))
+    }
+
+    if definition.role == :rule { continue }
+    if definition.parts.first_where(part => part.shape is :name(_)) is some(part) {
+      fail GrammarError.at(source, part.offset, :notation("only a rule can use a name"))
+    }
+  }
+}
+
+// Returns the tokens in the order in which they win ties, so that a keyword beats a name. What's
+// skipped comes last, and borrows the place of `end`, which needs no pattern.
+fn token_patterns(definitions: [Definition]) -> List<(Token, List<Part>)> fails GrammarError {
+  var spellings = Set<Text>(), literals = List<(Token, List<Part>)>()
+  var named = List<(Token, List<Part>)>(), skip = read_definitions(default_skip)[0].parts
+  for definition in definitions {
+    match definition.role {
+      :rule => for part in definition.parts {
+        if part.shape is :literal(spelling) and spellings.add(spelling) {
+          literals.push((:literal(spelling), [part]))
+        }
+      }
+      :token => named.push((:named(definition.name), definition.parts))
+      :skip => skip = definition.parts
+    }
+  }
+
+  literals + named + [(Token.end, skip)]
+}
+
+type Names { kinds: Map<Token, Size>, rules: Map<Text, Size> }
+
+// `base` is the node that the first part of the definition became.
+fn Names.resolve(self, source: Str, part: Part, base: Size) -> Shape fails GrammarError {
+  match part.shape {
+    :literal(spelling) => :token(@kinds[:literal(spelling)])
+    :name(name) => {
+      if @rules.get(name) is some(rule) { return :call(rule) }
+      if @kinds.get(:named(name)) is some(kind) { return :token(kind) }
+      fail GrammarError.at(source, part.offset, :undefined(name))
+    }
+    :class(_) => fail GrammarError.at(source, part.offset, :notation("a rule can't use a [class]"))
+    :sequence(items) => :sequence(items.map(item => base + item))
+    :choice(alternatives) => :choice(alternatives.map(alternative => base + alternative))
+    :repeat(body) => :repeat(base + body)
+  }
+}
+
+// A token that's never found would make the rules that need it reject input that looks valid.
+fn Grammar.check_tokens(self, definitions: [Definition]) fails GrammarError {
+  for definition in definitions {
+    kind = @tokens.find(:named(definition.name)) else continue
+    if @lexer.empty_pattern() == kind {
+      fail @error_at(definition.offset, :empty_token(definition.name))
+    }
+
+    if not @lexer.can_find(kind) {
+      fail @error_at(definition.offset, :hidden_token(definition.name))
+    }
+  }
+}
+
+// An unused rule's literals would still be keywords, and no sample could reach its failure points.
+fn Grammar.check_rules_are_used(self) fails GrammarError {
+  is_reached = @containment().reached([@root_node()])
+  if @rules.first_where(rule => not is_reached[rule.body]) is some(rule) {
+    fail @error_at(rule.offset, :unused_rule(rule.name))
+  }
+}

@@ -1,0 +1,35 @@
+// The kinds of token, as errors name them.
+
+// A literal is quoted in a rule, and a named token is defined by %token. A stray is a character at
+// which no token begins.
+pub type Token = literal(Text) | named(Text) | stray(Char) | end
+
+Token is Shown {
+  fn text(self) -> Text {
+    match self {
+      :literal(spelling) => quoted(spelling)
+      :named(name) => name
+      :stray(character) => "the character {quoted("{character}")}"
+      :end => "the end of the input"
+    }
+  }
+}
+
+// Writes text as a grammar would. That also keeps control characters away from a terminal.
+pub fn quoted(text: Str) -> Text {
+  var output = "\""
+  for character in text.chars {
+    match character {
+      '"' | '\\' => output.add("\\{character}")
+      '\n' => output.add("\\n")
+      '\r' => output.add("\\r")
+      '\t' => output.add("\\t")
+      _ if character.is_unsafe_to_print() => output.add("\\u\{{Int(character).hex(1)}}")
+      else => output.push_char(character)
+    }
+  }
+
+  output + "\""
+}
+
+expect quoted("é \"a\\\n\u{1b}") == `"é \"a\\\n\u{1b}"`
