@@ -78,10 +78,24 @@ pub fn Grammar.inside(self, node: Size) -> List<Size> {
 }
 
 // Returns a graph with an edge from each node to those directly inside it.
-pub fn Grammar.containment(self) -> Graph {
+fn Grammar.containment(self) -> Graph {
   Graph.filled_by(@nodes.size, (edit edges, node) => {
     for inner in @inside(node) { edges.add(inner) }
   })
+}
+
+// Calls `update` on every node, and again on those around a node for which it returns true.
+pub fn Grammar.settle_outward(self, update: fn(Int) -> Bool) {
+  edges = @containment()
+  order = edges.postorder([@root_node()])
+  edges.reversed().iterate_to_fixed_point(order, List.filled(@nodes.size, true), update)
+}
+
+// Calls `update` on every node, and again on those inside a node for which it returns true.
+pub fn Grammar.settle_inward(self, update: fn(Int) -> Bool) {
+  edges = @containment()
+  order = edges.postorder([@root_node()]).reversed()
+  edges.iterate_to_fixed_point(order, List.filled(@nodes.size, true), update)
 }
 
 pub fn Grammar.error_at(self, offset: Size, take problem: Problem) -> GrammarError {

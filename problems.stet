@@ -1,5 +1,6 @@
 // The reasons why a grammar is refused.
 import scan
+import ./tokens { Token }
 
 // Apart from `notation`, which holds a message, each Text is a name from the grammar.
 pub type Problem =
@@ -10,6 +11,10 @@ pub type Problem =
   | unused_rule(Text)
   | empty_token(Text)
   | hidden_token(Text)
+  | endless_rule(Text)
+  | left_recursion(List<Text>)
+  | conflict(Text, Token)
+  | ambiguous_empty(Text)
 
 Problem is Shown {
   fn text(self) -> Text {
@@ -22,6 +27,11 @@ Problem is Shown {
       :empty_token(name) => "the token {name} matches the empty text"
       :hidden_token(name) =>
         "the token {name} matches nothing that an earlier or quoted one doesn't"
+      :endless_rule(name) => "no input can finish {name}"
+      :left_recursion(names) => "a rule can't begin with itself: {names.join(" begins with ")}"
+      :conflict(name, token) =>
+        "one token of lookahead isn't enough: in {name}, {token} could mean two things"
+      :ambiguous_empty(name) => "this part of {name} can match nothing in more than one way"
     }
   }
 }
