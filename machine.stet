@@ -1,0 +1,152 @@
+// Runs a grammar over a text, and says in what situation it got stuck. It keeps its own stack, so
+// the text can nest to any depth.
+import bitset { BitSet }
+import scan { LineIndex }
+import ./grammar { Grammar }
+import ./lexer { Footprints }
+import ./lookahead { Lookahead }
+import ./problems { GrammarError }
+import ./situation { Point, Situation }
+import ./tokens { Token }
+
+// How many bytes of a long line an excerpt shows on each side of its point.
+const excerpt_reach = 60
+
+pub type Machine {
+  pub readonly grammar: Grammar,
+  pub readonly lookahead: Lookahead,
+  // The nodes at which a parse can get stuck, in the order of the grammar's text.
+  pub readonly points: Map<Size, Point>,
+}
+
+// `start` and `end` are the offsets of the token that was found.
+pub data Failure { situation: Situation, start: Size, end: Size }
+
+// A token in the text. A stray character has a kind that's past the end of the grammar's tokens.
+type Lexeme { kind: Size, start: Size, end: Size }
+
+type Task = match_node(Size) | close_rule(Size)
+
+pub fn Machine.new(source: Str) -> Machine fails GrammarError {
+  grammar = Grammar(source)
+  lookahead = Lookahead(grammar)
+  lines = LineIndex(source)
+  var points = Map<Size, Point>()
+  for node in failure_nodes(grammar, lookahead).sorted_by(node => grammar.nodes[node].offset) {
+    points[node] = point_at(grammar, node, lines)
+  }
+
+  Machine { grammar, lookahead, points }
+}
+
+// A node is only entered if the next token can begin it, or if it can be empty. So apart from the
+// two ends of the input, a parse can only get stuck at a required item of a sequence, after an
+// earlier item has consumed something.
+fn failure_nodes(grammar: Grammar, lookahead: Lookahead) -> List<Size> {
+  var nodes: List<Size> = [grammar.start_node(), grammar.end_node()]
+  for node in grammar.nodes[..grammar.root_node()] {
+    :sequence(items) = node.shape else continue
+    opener = items.find_where(item => not lookahead.first[item].is_empty()) else continue
+    nodes.extend(items[opener + 1..])
+  }
+
+  nodes.filter(node => not lookahead.can_be_empty[node])
+}
+
+fn point_at(grammar: Grammar, node: Size, lines: LineIndex) -> Point {
+  offset = grammar.nodes[node].offset
+  (earlier, later) = grammar.source[..offset].last_bytes(excerpt_reach).cut_last('\n')
+  (after, _) = grammar.source[offset..].first_bytes(excerpt_reach).cut('\n')
+  position = lines.position(offset)
+  Point {
+    line: position.line,
+    column: position.column,
+    rule: grammar.rules[grammar.nodes[node].rule].name,
+    excerpt: "{(later else earlier).trim()} • {after.trim()}".trim(),
+  }
+}
+
+// Returns how the text fails, or none if it's valid.
+pub fn Machine.failure(self, text: Str) -> Failure? {
+  var footprints = Footprints {}
+  var next = @lexeme_at(text, 0, edit footprints)
+  var tasks: List<Task> = [:match_node(@grammar.end_node()), :match_node(@grammar.start_node())]
+
+  // The nodes that could have taken the next token, had it been another one.
+  var passed = List<Size>()
+  while tasks.pop() is some(task) {
+    :match_node(node) = task else continue
+    can_begin = @lookahead.first[node].has(next.kind)
+    if not can_begin {
+      passed.push(node)
+      if not @lookahead.can_be_empty[node] {
+        situation = @situation(node, tasks, passed, @token_of(next, text))
+        return Failure { situation, start: next.start, end: next.end }
+      }
+    }
+
+    match @grammar.nodes[node].shape {
+      :token(_) => {
+        next = @lexeme_at(text, next.end, edit footprints)
+        passed.clear()
+      }
+      :call(rule) => {
+        tasks.push(:close_rule(rule))
+        tasks.push(:match_node(@grammar.rules[rule].body))
+      }
+      :sequence(items) => for item in reverse items { tasks.push(:match_node(item)) }
+      :choice(alternatives) => {
+        chosen = alternatives.first_where(alternative => if can_begin {
+          @lookahead.first[alternative].has(next.kind)
+        } else {
+          @lookahead.can_be_empty[alternative]
+        })
+
+        tasks.push(:match_node(chosen else panic("a choice gets its lookahead from its options")))
+      }
+      :repeat(body) => if can_begin {
+        tasks.push(task)
+        tasks.push(:match_node(body))
+      }
+    }
+  }
+
+  none
+}
+
+// Returns the first token at or after an offset.
+fn Machine.lexeme_at(self, text: Str, offset: Size, edit footprints: Footprints) -> Lexeme {
+  var start = offset
+  while @grammar.lexer.longest_match(text, start, edit footprints) is some(found) {
+    // The pattern in the place of the end of the input is the one for what's skipped.
+    if found.pattern != @grammar.end_kind() {
+      return Lexeme { kind: found.pattern, start, end: found.end }
+    }
+
+    start = found.end
+  }
+
+  match text.bytes.decode_char(start) {
+    some((_, width)) => Lexeme { kind: @grammar.tokens.size, start, end: start + width }
+    none => Lexeme { kind: @grammar.end_kind(), start, end: start }
+  }
+}
+
+fn Machine.token_of(self, lexeme: Lexeme, text: Str) -> Token {
+  @grammar.tokens.get(lexeme.kind) else :stray(text[lexeme.start..lexeme.end].char_list()[0])
+}
+
+fn Machine.situation(self, node: Size, tasks: [Task], passed: [Size], found: Token) -> Situation {
+  var kinds = BitSet(), open_rules = List<Text>()
+  for other in passed { kinds.add_all(@lookahead.first[other]) }
+  for task in tasks {
+    if task is :close_rule(rule) { open_rules.push(@grammar.rules[rule].name) }
+  }
+
+  Situation {
+    point: @points.get(node) else panic("failure_nodes lists every node where a parse can stop"),
+    open_rules,
+    expected: kinds.list().map(kind => @grammar.tokens[kind]),
+    found,
+  }
+}

@@ -1,0 +1,56 @@
+import ./fixtures { statements }
+
+fn stuck(text: Str, source: Str = statements) -> Situation {
+  (Machine(source).failure(text) else panic("the text is valid")).situation
+}
+
+test "valid input has no failure" {
+  expect Machine(statements).failure(each("", " # note", "let letter=1; do print f(x, (2+y)); end"))
+    is none
+}
+
+test "a failure has the open rules, what was expected and what was found" {
+  failure = try Machine(statements).failure("do print (x 12); end")
+  expect (failure.start, failure.end) == (12, 14)
+  expect failure.situation.open_rules == ["program", "statement", "statement", "sum", "term"]
+  expect "{failure.situation}" == `expected "+", "(" or ")", but found NUMBER`
+  expect "{failure.situation.point}"
+    == `grammar line 6, in term: term      = NUMBER | NAME arguments? | "(" sum • ")";`
+}
+
+test "the point is past everything optional, whatever was found" {
+  expect stuck(
+    each("let a = 1", "let a = b )", "let a = f(1) + 2 let", "let a = 1 $")
+  ).point.excerpt == `statement = "let" NAME "=" sum • ";"`
+}
+
+test "two uses of one token are two points" {
+  situations = ["a", "a , a"].map(text => stuck(text, "r = 'a' ',' 'a' ',';"))
+  expect situations[0].point != situations[1].point
+  expect situations[0] == Situation { ..situations[1], point: situations[0].point }
+}
+
+test "both ends of the input are points" {
+  expect stuck("", "r = 'a';").point.excerpt == "• r = 'a';"
+  expect stuck("a a", "r = 'a';").point.excerpt == "r = 'a' • ;"
+  expect "{stuck("a a", "r = 'a' 'b'?;")}" == `expected "b" or the end of the input, but found "a"`
+}
+
+test "a character that begins no token is found as itself" {
+  expect stuck("print é;").found == :stray('é')
+  expect "{stuck("a\u{1b}", "r = 'a' 'b';")}" == `expected "b", but found the character "\u{1b}"`
+}
+
+test "an earlier mistake is reported before a later stray character" {
+  expect stuck("let let $").found == :literal("let")
+}
+
+test "whitespace is skipped unless the grammar says otherwise" {
+  expect Machine("r = 'a'+;").failure(" a\t\r\na ") is none
+  expect stuck("a a", "r = 'a'+; %skip = ;").found == :stray(' ')
+  expect stuck("a \n", `r = 'a'+; %token NEWLINE = "\n";`).found == :named("NEWLINE")
+}
+
+test "input may nest to any depth" {
+  expect stuck("print {"(".repeat(50_000)}1").open_rules.size == 100_002
+}

@@ -1,0 +1,36 @@
+// What is recorded about a failure.
+import ./tokens { Token }
+
+// A required item of the grammar that the parser can be stuck in front of. The line and the column
+// are in the grammar's text, and no two points have the same ones. The excerpt is that line, with a
+// • at the point.
+pub data Point { line: Int, column: Int, rule: Text, excerpt: Text }
+
+Point is Shown {
+  fn text(self) -> Text { "grammar line {@line}, in {@rule}: {@excerpt}" }
+}
+
+// Two inputs fail identically if their situations are equal.
+pub data Situation {
+  point: Point,
+  // The rules that had begun and were still missing something, with the outermost first.
+  open_rules: List<Text>,
+  // Every token that could have come next, in the grammar's order.
+  expected: List<Token>,
+  found: Token,
+}
+
+Situation is Shown {
+  fn text(self) -> Text {
+    var choices = ""
+    for index, token in @expected {
+      if index > 0 {
+        choices.add(if index == @expected.size - 1 { " or " } else { ", " })
+      }
+
+      choices.add("{token}")
+    }
+
+    "expected {choices}, but found {@found}"
+  }
+}
