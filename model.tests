@@ -1,0 +1,167 @@
+// Compares the machine with a model that knows nothing of FIRST or FOLLOW sets. The model tries
+// every leftmost derivation, and one token of lookahead is enough if no two survive the same token.
+import random
+import ./machine { Machine }
+import ./problems { GrammarError }
+
+const letters: List<Text> = ["a", "b", "c", "d"]
+const end_mark = "$"
+
+type Symbol = letter(Text) | rule(Int) | close(Int)
+type Suffix = once | optional | any_number | several
+
+// Each item is written on a line of its own, so its line identifies a failure point.
+type Item { symbol: Symbol, suffix: Suffix = :once, line: Int = 0 }
+
+// Each rule is a list of alternatives. `end_line` has the first rule's semicolon.
+pub type Model { rules: List<List<List<Item>>>, lines: List<Text>, end_line: Int }
+
+pub fn Model.new(seed: Int) -> Model {
+  var rng = random.new(seed), model = Model { rules: [], lines: [], end_line: 0 }
+  rule_count = 1 + rng.below(3)
+  for rule in 0..rule_count {
+    var alternatives = List<List<Item>>()
+    for index in 0..1 + rng.below(2) {
+      model.lines.push(if index == 0 { "r{rule} =" } else { "|" })
+      var items = List<Item>()
+      for _ in 0..rng.below(4) { items.push(model.write_item(edit rng, rule_count)) }
+      alternatives.push(items)
+    }
+
+    model.lines.push(";")
+    model.rules.push(alternatives)
+    if rule == 0 { model.end_line = model.lines.size }
+  }
+
+  model
+}
+
+fn Model.write_item(edit self, edit rng: random.Rng, rule_count: Int) -> Item {
+  rule = rng.below(rule_count)
+  letter = letters[rng.below(letters.size)]
+  is_rule = rng.below(3) == 0
+  (suffix, mark) = match rng.below(8) {
+    0 => (Suffix.optional, "?")
+    1 => (Suffix.any_number, "*")
+    2 => (Suffix.several, "+")
+    else => (Suffix.once, "")
+  }
+
+  @lines.push(if is_rule { "r{rule}{mark}" } else { "'{letter}'{mark}" })
+  Item { symbol: if is_rule { :rule(rule) } else { :letter(letter) }, suffix, line: @lines.size }
+}
+
+pub fn Model.source(self) -> Text { @lines.join("\n") }
+
+// Returns what an item can be rewritten as, or none for a plain letter.
+fn Model.rewrites(self, item: Item) -> List<List<Item>>? {
+  once = Item { ..item, suffix: :once }
+  more = Item { ..item, suffix: :any_number }
+  match (item.suffix, item.symbol) {
+    (:optional, _) => [[], [once]]
+    (:any_number, _) => [[], [once, more]]
+    (:several, _) => [[once, more]]
+    (:once, :rule(rule)) => @rules[rule].map(items => items + [Item { symbol: :close(rule) }])
+    (:once, :close(_)) => [[]]
+    (:once, :letter(_)) => none
+  }
+}
+
+// Returns each way to rewrite the items until they begin with a letter or are gone, or none if
+// there's no end to that.
+fn Model.openings(self, items: [Item]) -> List<List<Item>>? {
+  var done = List<List<Item>>(), pending: List<List<Item>> = [items], steps = 0
+  while pending.pop() is some(form) {
+    steps += 1
+    if steps > 300 { return none }
+    if form.first() is some(head) and @rewrites(head) is some(rewrites) {
+      for rewrite in rewrites { pending.push(rewrite + form[1..]) }
+    } else {
+      done.push(form)
+    }
+  }
+
+  done
+}
+
+fn Model.can_be_empty(self, item: Item) -> Bool {
+  (@openings([item]) else panic("the grammar was explored")).any(form => form.is_empty())
+}
+
+// A valid beginning of an input, with the items that are left and the letters that can come next.
+type State { prefix: Text, rest: List<Item>, next: List<Text> = [] }
+
+// Returns the states nearest the start, or none if a token doesn't decide what to do in one.
+fn Model.explore(self, limit: Int) -> List<State>? {
+  start: List<Item> = [
+    Item { symbol: :rule(0), line: 1 },
+    Item { symbol: :letter(end_mark), line: @end_line },
+  ]
+
+  var queue = Deque<State>(), seen = Set<List<Item>>(), states = List<State>()
+  queue.push_back(State { prefix: "", rest: start })
+  while states.size < limit and queue.pop_front() is some(state) {
+    var next = List<Text>()
+    for form in try @openings(state.rest) {
+      :letter(letter) = form[0].symbol else panic("an opening begins with a letter")
+      if next.has(letter) { return none }
+      next.push(letter)
+      if letter != end_mark and seen.add(form[1..]) {
+        queue.push_back(State { prefix: state.prefix + letter, rest: form[1..] })
+      }
+    }
+
+    states.push(State { ..state, next: next.sorted() })
+  }
+
+  states
+}
+
+// Tries every wrong continuation of a state, and returns the line of the point where they fail.
+fn Model.compare(self, machine: Machine, state: State) -> Int {
+  stuck = state.rest.find_where(item => not @can_be_empty(item)) else panic("the end is required")
+  open_rules = state.rest[stuck..].reversed().filter_map(item => match item.symbol {
+    :close(rule) => some("r{rule}")
+    else => none
+  })
+
+  for letter in letters + [end_mark, "?"] {
+    failure = machine.failure(if letter == end_mark { state.prefix } else { state.prefix + letter })
+    if state.next.has(letter) {
+      expect failure is none or (letter != end_mark and failure?.start == state.prefix.size + 1)
+      continue
+    }
+
+    found = failure else panic("wrong input was accepted")
+    expected: List<Text> = found.situation.expected.map(token => match token {
+      :literal(spelling) => spelling
+      else => end_mark
+    })
+
+    expect found.start == state.prefix.size and expected.sorted() == state.next
+    expect found.situation.point.line == state.rest[stuck].line
+    expect found.situation.open_rules == open_rules
+  }
+
+  state.rest[stuck].line
+}
+
+test "random grammars are refused, and fail, just as the model says" {
+  var accepted = 0, refused = 0
+  for seed in 0..6000 {
+    model = Model(seed)
+    machine = Machine(model.source()) catch error {
+      if error.problem is :unused_rule(_) | :endless_rule(_) { continue }
+      expect model.explore(2000) is none
+      refused += 1
+      continue
+    }
+
+    states = model.explore(150) else panic("an undecided grammar was accepted")
+    lines = Set.of(states.map(state => model.compare(machine, state)))
+    expect lines.keys().sorted() == machine.points.values().map(point => point.line)
+    accepted += 1
+  }
+
+  expect accepted > 500 and refused > 500
+}
