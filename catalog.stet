@@ -1,0 +1,70 @@
+// Keeps a sample for each recorded situation, and finds the one that suits a new failure.
+import ./situation { Point, Situation }
+
+// A wrong input, and what to tell someone who makes that mistake.
+pub data Sample { input: Text, message: Text }
+
+pub type Catalog { pub readonly samples: Map<Situation, Sample> }
+
+pub fn Catalog.new() -> Catalog {
+  claim result.samples.is_empty()
+
+  Catalog { samples: Map() }
+}
+
+// Records a sample for a situation that has none. An earlier sample is never replaced.
+pub fn Catalog.record(edit self, take situation: Situation, take sample: Sample) {
+  if not @samples.has(situation) { @samples[situation] = sample }
+}
+
+// Returns the recorded situation that's closest to a failure's, among those at the same point.
+pub fn Catalog.closest(self, failure: Situation) -> Situation? {
+  claim if @samples.has(failure) { result == failure }
+  claim (result is not none) == @covers(failure.point)
+  claim if result is some(chosen) { @samples.has(chosen) and chosen.point == failure.point }
+  claim if result is some(chosen) and not @samples.has(failure) {
+    every other, _ in @samples {
+      if other.point == failure.point { distance(failure, chosen) <= distance(failure, other) }
+    }
+  }
+
+  if @samples.has(failure) { return failure }
+  var best: read Situation? = none
+  for recorded, _ in @samples {
+    if recorded.point != failure.point { continue }
+    if best is some(leader) and distance(failure, leader) <= distance(failure, recorded) {
+      continue
+    }
+
+    best = recorded
+  }
+
+  best
+}
+
+pub spec fn Catalog.covers(self, point: Point) -> Bool {
+  any recorded, _ in @samples { recorded.point == point }
+}
+
+// The earlier parts matter more. The token that was found comes first, because a message is most
+// often about that, as in "use = and not ==".
+pub fn distance(failure: Situation, recorded: Situation) -> (Bool, Int, Int, Int) {
+  shared_rules = count_shared_innermost(failure.open_rules, recorded.open_rules)
+  expected = Set.of(failure.expected)
+  shared_tokens = recorded.expected.count(token => expected.has(token))
+  (
+    failure.found != recorded.found,
+    failure.open_rules.size - shared_rules,
+    failure.expected.size + recorded.expected.size - 2 * shared_tokens,
+    recorded.open_rules.size - shared_rules,
+  )
+}
+
+fn count_shared_innermost(a: [Text], b: [Text]) -> Size {
+  var shared = 0
+  while shared < min(a.size, b.size) and a[a.size - 1 - shared] == b[b.size - 1 - shared] {
+    shared += 1
+  }
+
+  shared
+}
