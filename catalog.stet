@@ -19,18 +19,14 @@ pub fn Catalog.record(edit self, take situation: Situation, take sample: Sample)
 
 // Returns the recorded situation that's closest to a failure's, among those at the same point.
 pub fn Catalog.closest(self, failure: Situation) -> Situation? {
-  claim if @samples.has(failure) { result == failure }
   claim (result is not none) == @covers(failure.point)
-  claim if result is some(chosen) { @samples.has(chosen) and chosen.point == failure.point }
-  claim if result is some(chosen) and not @samples.has(failure) {
-    every other, _ in @samples {
-      if other.point == failure.point { distance(failure, chosen) <= distance(failure, other) }
-    }
-  }
+  claim if result is some(chosen) { @is_closest(chosen, failure) }
 
   if @samples.has(failure) { return failure }
   var best: read Situation? = none
   for recorded, _ in @samples {
+    invariant if best is some(leader) { @samples.has(leader) and leader.point == failure.point }
+
     if recorded.point != failure.point { continue }
     if best is some(leader) and distance(failure, leader) <= distance(failure, recorded) {
       continue
@@ -44,6 +40,13 @@ pub fn Catalog.closest(self, failure: Situation) -> Situation? {
 
 pub spec fn Catalog.covers(self, point: Point) -> Bool {
   any recorded, _ in @samples { recorded.point == point }
+}
+
+pub spec fn Catalog.is_closest(self, chosen: Situation, failure: Situation) -> Bool {
+  if @samples.has(failure) { return chosen == failure }
+  @samples.has(chosen) and chosen.point == failure.point and every other, _ in @samples {
+    if other.point == failure.point { distance(failure, chosen) <= distance(failure, other) }
+  }
 }
 
 // The earlier parts matter more. The token that was found comes first, because a message is most

@@ -87,6 +87,8 @@ fn Grammar.containment(self) -> Graph {
 // Calls `update` on every node, and again on those around a node for which it returns true.
 pub fn Grammar.settle_outward(self, update: fn(Int) -> Bool) {
   edges = @containment()
+
+  // allow(slow-guard): the list has one item.
   order = edges.postorder([@root_node()])
   edges.reversed().iterate_to_fixed_point(order, List.filled(@nodes.size, true), update)
 }
@@ -94,6 +96,8 @@ pub fn Grammar.settle_outward(self, update: fn(Int) -> Bool) {
 // Calls `update` on every node, and again on those inside a node for which it returns true.
 pub fn Grammar.settle_inward(self, update: fn(Int) -> Bool) {
   edges = @containment()
+
+  // allow(slow-guard): the list has one item.
   order = edges.postorder([@root_node()]).reversed()
   edges.iterate_to_fixed_point(order, List.filled(@nodes.size, true), update)
 }
@@ -170,6 +174,7 @@ fn Grammar.check_tokens(self, definitions: [Definition]) fails GrammarError {
 
 // An unused rule's literals would still be keywords, and no sample could reach its failure points.
 fn Grammar.check_rules_are_used(self) fails GrammarError {
+  // allow(slow-guard): the list has one item.
   is_reached = @containment().reached([@root_node()])
   if @rules.first_where(rule => not is_reached[rule.body]) is some(rule) {
     fail @error_at(rule.offset, :unused_rule(rule.name))

@@ -1,0 +1,106 @@
+import ./fixtures { statements }
+
+const no_semicolon = Sample { input: "let a = 1", message: "end the statement with ;" }
+const extra_bracket = Sample { input: "let a = 1);", message: "this ) closes nothing" }
+const no_bracket = Sample { input: "print (1;", message: "close the bracket" }
+
+fn taught() -> Parser {
+  Parser(statements, [no_semicolon, extra_bracket, no_bracket])
+}
+
+test "a sample gets its own message back" {
+  sample = each(no_semicolon, extra_bracket, no_bracket)
+  error = try taught().check(sample.input)
+  expect error.message == sample.message and error.sample == sample
+}
+
+test "valid input has no error" { expect taught().check("let a = (1 + b);") is none }
+
+test "other input that fails at the same point gets the closest message" {
+  parser = taught()
+  expect parser.check("do let total = f(x) + y print total; end")?.sample == no_semicolon
+  expect parser.check("do let total = f(x)); end")?.sample == extra_bracket
+  expect parser.check("let b = 2 + (3 + (c) 4")?.sample == no_bracket
+}
+
+test "the open rules choose between samples at one point" {
+  in_call = Sample { input: "print f((1;", message: "close the bracket in the argument" }
+  parser = Parser(statements, [no_bracket, in_call])
+  expect parser.check("let a = g(1, (b;")?.sample == in_call
+  expect parser.check("let a = 1 + (b;")?.sample == no_bracket
+}
+
+test "a point with no sample borrows nothing, even if it expects the same tokens" {
+  error = try taught().check("print 1")
+  expect error.sample is none
+  expect error.message == `expected ";" or "+", but found the end of the input`
+}
+
+test "an error says where it is, counting characters" {
+  error = try taught().check("# é\nlet a = (1 12;")
+  expect "{error}" == "2:12: close the bracket" and (error.start, error.end) == (16, 18)
+  expect "{try Parser("r = 'é' 'a';").check("éé")}" == `1:2: expected "a", but found "é"`
+}
+
+test "a valid sample is refused" {
+  sample = Sample { input: each("print 1;", ""), message: "wrong" }
+  expect Parser(statements, [sample]) fails Refusal.valid(sample)
+}
+
+test "a sample that fails like an earlier one needs the same message" {
+  var parser = taught()
+  parser.add(Sample { ..no_semicolon, input: "print 2; let b = 3" })
+  parser.add(Sample { input: "let b = 3", message: "another" }) catch refusal {
+    expect "{refusal}"
+      == `the samples "let a = 1" and "let b = 3" have different messages, but fail identically `
+        + `(expected ";" or "+", but found the end of the input) `
+        + `at grammar line 2, in statement: statement = "let" NAME "=" sum • ";"`
+    expect parser.check("let b = 3")?.sample == no_semicolon
+    return
+  }
+
+  panic("the sample was accepted")
+}
+
+test "samples at one point may differ in their rules, what was expected or what was found" {
+  inputs = ["let a = 1", "do let a = 1", "let a = b", "let a = 1 2", "let a = 1 $", "let a = 1 @"]
+  parser = Parser(statements, inputs.map(input => Sample { input, message: "for {input}" }))
+  for input in inputs { expect parser.check(input)?.message == "for {input}" }
+}
+
+test "a bad grammar is refused with its place" {
+  _ = Parser("r = 'a'\n  other;") catch error {
+    expect "{error}" == "grammar line 2, column 3: other isn't defined"
+    return
+  }
+
+  panic("the grammar was accepted")
+}
+
+table Word | spelling: Str {
+  print    | "print"
+  block    | "do"
+  name     | "x"
+  open     | "("
+  close    | ")"
+  finish   | ";"
+  stray    | "$"
+}
+
+test "accepted samples keep their messages" (attempts: List<(List<Word>, Bool)>) {
+  var parser = Parser(statements), accepted = List<Sample>()
+  for (words, is_polite) in attempts {
+    input = words.map(word => word.spelling).join(" ")
+    sample = Sample { input: "do print {input}", message: if is_polite { "please" } else { "no" } }
+    before = try parser.check(sample.input)
+    twin = accepted.first_where(other => parser.check(other.input)?.situation == before.situation)
+    if twin is some(other) and other.message != sample.message {
+      expect parser.add(sample) fails :conflict(_)
+    } else {
+      parser.add(sample)
+      accepted.push(sample)
+    }
+
+    expect accepted.all(other => parser.check(other.input)?.message == other.message)
+  }
+}
