@@ -23,7 +23,10 @@ pub type Machine {
 pub data Failure { situation: Situation, start: Size, end: Size }
 
 // A token in the text. A stray character has a kind that's past the end of the grammar's tokens.
-type Lexeme { kind: Size, start: Size, end: Size }
+pub data Lexeme { kind: Size, start: Size, end: Size }
+
+// `opened` has a rule, and the offset of the next token.
+pub type Event = opened(Size, Size) | consumed(Lexeme) | closed
 
 type Task = match_node(Size) | close_rule(Size)
 
@@ -68,6 +71,11 @@ fn point_at(grammar: Grammar, node: Size, lines: LineIndex) -> Point {
 
 // Returns how the text fails, or none if it's valid.
 pub fn Machine.failure(self, text: Str) -> Failure? {
+  @run(text, _ => {})
+}
+
+// Like `failure`, but also reports each rule and token along the way.
+pub fn Machine.run(self, text: Str, report: fn(Event)) -> Failure? {
   var footprints = Footprints {}
   var next = @lexeme_at(text, 0, edit footprints)
   var tasks: List<Task> = [:match_node(@grammar.end_node()), :match_node(@grammar.start_node())]
@@ -75,7 +83,11 @@ pub fn Machine.failure(self, text: Str) -> Failure? {
   // The nodes that could have taken the next token, had it been another one.
   var passed = List<Size>()
   while tasks.pop() is some(task) {
-    :match_node(node) = task else continue
+    :match_node(node) = task else {
+      report(:closed)
+      continue
+    }
+
     can_begin = @lookahead.first[node].has(next.kind)
     if not can_begin {
       passed.push(node)
@@ -86,11 +98,13 @@ pub fn Machine.failure(self, text: Str) -> Failure? {
     }
 
     match @grammar.nodes[node].shape {
-      :token(_) => {
+      :token(kind) => {
+        if kind != @grammar.end_kind() { report(:consumed(next)) }
         next = @lexeme_at(text, next.end, edit footprints)
         passed.clear()
       }
       :call(rule) => {
+        report(:opened(rule, next.start))
         tasks.push(:close_rule(rule))
         tasks.push(:match_node(@grammar.rules[rule].body))
       }

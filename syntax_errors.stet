@@ -14,6 +14,7 @@ import ./machine { Machine }
 import ./problems
 import ./situation
 import ./tokens
+import ./tree
 
 pub type GrammarError = problems.GrammarError
 pub type Problem = problems.Problem
@@ -21,6 +22,8 @@ pub type Sample = catalog.Sample
 pub type Situation = situation.Situation
 pub type Point = situation.Point
 pub type Token = tokens.Token
+pub type Tree = tree.Tree
+pub type Node = tree.Node
 
 pub data SyntaxError {
   // The sample's message, or if there's no sample, what was expected and what was found.
@@ -131,6 +134,13 @@ pub fn Parser.check(self, text: Str) -> SyntaxError? {
     line: position.line,
     column: position.column,
   }
+}
+
+// Returns the parse tree of a text, which borrows the parser and the text. It fails with the error
+// that `check` returns.
+pub fn Parser.parse(self, text: Str) -> Tree fails SyntaxError {
+  if tree.build(@machine, text) is some(built) { return built }
+  fail @check(text) else panic("a text that has no tree has an error")
 }
 
 // The message of the sample that fails exactly as this text does.

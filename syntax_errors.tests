@@ -42,6 +42,13 @@ test "an error says where it is, counting characters" {
   expect "{try Parser("r = 'é' 'a';").check("éé")}" == `1:2: expected "a", but found "é"`
 }
 
+test "parse returns a tree, or fails with the error that check returns" {
+  parser = taught()
+  expect parser.parse("print 1;").root().children()[0].name() == "statement"
+  error = try parser.check("print (2;")
+  expect parser.parse("print (2;") fails error
+}
+
 test "a valid sample is refused" {
   sample = Sample { input: each("print 1;", ""), message: "wrong" }
   expect Parser(statements, [sample]) fails Refusal.valid(sample)
