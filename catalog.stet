@@ -38,6 +38,14 @@ pub fn Catalog.closest(self, failure: Situation) -> Situation? {
   best
 }
 
+pub fn Catalog.covered_points(self) -> Set<Point> {
+  claim every point: Point { result.has(point) == @covers(point) }
+
+  var points = Set<Point>()
+  for recorded, _ in @samples { points.add(recorded.point) }
+  points
+}
+
 pub spec fn Catalog.covers(self, point: Point) -> Bool {
   any recorded, _ in @samples { recorded.point == point }
 }

@@ -104,6 +104,7 @@ pub fn Parser.add(edit self, sample: Sample) fails Refusal {
 // Returns the first syntax error in a text, or none if it's valid.
 pub fn Parser.check(self, text: Str) -> SyntaxError? {
   claim result?.situation == @machine.failure(text)?.situation
+  claim if result is some(error) { @points().has(error.situation.point) }
   claim if @recorded_message(text) is some(message) { result?.message == message }
 
   // A message comes from a sample exactly when the point has one, and that sample fails there.
@@ -143,8 +144,28 @@ pub fn Parser.parse(self, text: Str) -> Tree fails SyntaxError {
   fail @check(text) else panic("a text that has no tree has an error")
 }
 
+// Returns every point at which a parse can fail, in the order of the grammar's text.
+pub fn Parser.points(self) -> List<Point> { @machine.points.values() }
+
+// Returns the failure points that have no message yet, in the order of the grammar's text.
+pub fn Parser.audit(self) -> List<Point> {
+  claim every point: Point {
+    result.has(point) == (@points().has(point) and not @catalog.covers(point))
+  }
+
+  covered = @catalog.covered_points()
+  @points().filter(point => not covered.has(point))
+}
+
 // The message of the sample that fails exactly as this text does.
 pub spec fn Parser.recorded_message(self, text: Str) -> Text? {
   failure = try @machine.failure(text)
   @catalog.samples.get(failure.situation)?.message
+}
+
+// The audit can be trusted: an error goes without a sample's message only at a point that it lists.
+pub proof fn audit_lists_every_unexplained_error(parser: Parser, text: Str) {
+  claim if parser.check(text) is some(error) {
+    (error.sample is none) == parser.audit().has(error.situation.point)
+  }
 }

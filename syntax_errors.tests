@@ -111,3 +111,19 @@ test "accepted samples keep their messages" (attempts: List<(List<Word>, Bool)>)
     expect accepted.all(other => parser.check(other.input)?.message == other.message)
   }
 }
+
+test "the audit lists the points that have no message, until they get one" {
+  var parser = Parser("list = '[' (item (',' item)*)? ']';\nitem = 'x' | '-' 'x';")
+  expect parser.audit() == parser.points()
+  parser.add(Sample { input: "[x", message: "close the list" })
+  parser.add(Sample { input: "[[", message: "lists don't nest" })
+  expect parser.audit().map(point => "{point}") == [
+    "grammar line 1, in list: • list = '[' (item (',' item)*)? ']';",
+    "grammar line 1, in list: list = '[' (item (',' • item)*)? ']';",
+    "grammar line 1, in list: list = '[' (item (',' item)*)? ']' • ;",
+    "grammar line 2, in item: item = 'x' | '-' • 'x';",
+  ]
+
+  for input in ["x", "[x,]", "[]]", "[-]"] { parser.add(Sample { input, message: "wrong" }) }
+  expect parser.audit().is_empty()
+}
