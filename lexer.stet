@@ -7,6 +7,9 @@ const start_state = 1
 // How many bytes apart a search leaves its footprints.
 const footprint_spacing = 64
 
+// Examples use the earliest of these that will do.
+const readable_characters = "abcdefghijklmnopqrstuvwxyz0123456789ABCDEFGHIJKLMNOPQRSTUVWXYZ_?@$ "
+
 pub type Lexer {
   alphabet: Alphabet,
   // A row for each state, with the next state for each band of the alphabet.
@@ -53,7 +56,7 @@ pub fn Lexer.longest_match(self, text: Str, start: Size, edit footprints: Footpr
   var state: u32 = start_state, offset = start, longest: Match? = none
   while offset < text.size {
     (band, width) = @alphabet.band_at(text, offset)
-    state = @moves[Int(state) * @alphabet.starts.size + band]
+    state = @next_state(state, band)
     if state == dead_state { break }
     offset += width
     if offset % footprint_spacing < width and not footprints.seen.add((offset, state)) { break }
@@ -68,6 +71,37 @@ pub fn Lexer.empty_pattern(self) -> Size? { @accepted[start_state] }
 
 // Returns whether there's any text for which this pattern is the one that wins.
 pub fn Lexer.can_find(self, pattern: Size) -> Bool { @accepted.has(pattern) }
+
+// Returns one character for each set of characters that the patterns treat alike.
+pub fn Lexer.distinct_characters(self) -> List<Char> {
+  candidates =
+    readable_characters.char_list() + @alphabet.starts.filter_map(start => Char.of(u32(start)))
+  var bands = Set<Size>()
+  candidates.filter(character => bands.add(band_of(@alphabet.starts, Int(character))))
+}
+
+// Returns a shortest text for each pattern that can be found, by a breadth-first search.
+pub fn Lexer.spellings(self) -> Map<Size, Text> {
+  characters = @distinct_characters()
+  var spellings = Map<Size, Text>(), queue = Deque<(u32, Text)>(), seen = Set<u32>.of([dead_state])
+  queue.push_back((start_state, ""))
+  while queue.pop_front() is some((state, text)) {
+    if @accepted[state] is some(pattern) and not spellings.has(pattern) {
+      spellings[pattern] = text
+    }
+
+    for character in characters {
+      next = @next_state(state, band_of(@alphabet.starts, Int(character)))
+      if seen.add(next) { queue.push_back((next, "{text}{character}")) }
+    }
+  }
+
+  spellings
+}
+
+fn Lexer.next_state(self, state: u32, band: Size) -> u32 {
+  @moves[Int(state) * @alphabet.starts.size + band]
+}
 
 // Splits the code points into bands, whose members no pattern tells apart.
 type Alphabet { starts: List<Int>, ascii_bands: List<Size> }

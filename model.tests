@@ -1,6 +1,7 @@
 // Compares the machine with a model that knows nothing of FIRST or FOLLOW sets. The model tries
 // every leftmost derivation, and one token of lookahead is enough if no two survive the same token.
 import random
+import ./examples { ExampleWriter }
 import ./machine { Machine }
 import ./problems { GrammarError }
 
@@ -164,4 +165,14 @@ test "random grammars are refused, and fail, just as the model says" {
   }
 
   expect accepted > 500 and refused > 500
+}
+
+test "every failure point of a random grammar gets an example" {
+  for seed in 0..6000 {
+    machine = Machine(Model(seed).source()) catch _ { continue }
+    writer = ExampleWriter(machine)
+    for _, point in machine.points {
+      expect machine.failure(try writer.failing_at(point))?.situation.point == point
+    }
+  }
 }

@@ -10,6 +10,7 @@ pub module
 
 import scan
 import ./catalog { Catalog }
+import ./examples { ExampleWriter }
 import ./machine { Machine }
 import ./problems
 import ./situation
@@ -57,6 +58,17 @@ Refusal is Shown {
         "the samples {inputs} have different messages, but fail identically ({shared}) at {shared.point}"
       }
     }
+  }
+}
+
+// A failure point with no message. The example is a short input that fails there, ready to become a
+// sample. It's none if no such input was found, as when two tokens would always run together.
+pub data Gap { point: Point, example: Text? }
+
+Gap is Shown {
+  fn text(self) -> Text {
+    example = @example else return "{@point}"
+    "{@point}  (try {tokens.quoted(example)})"
   }
 }
 
@@ -148,13 +160,19 @@ pub fn Parser.parse(self, text: Str) -> Tree fails SyntaxError {
 pub fn Parser.points(self) -> List<Point> { @machine.points.values() }
 
 // Returns the failure points that have no message yet, in the order of the grammar's text.
-pub fn Parser.audit(self) -> List<Point> {
+pub fn Parser.audit(self) -> List<Gap> {
   claim every point: Point {
-    result.has(point) == (@points().has(point) and not @catalog.covers(point))
+    result.any(gap => gap.point == point) == (@points().has(point) and not @catalog.covers(point))
   }
 
   covered = @catalog.covered_points()
-  @points().filter(point => not covered.has(point))
+  writer = ExampleWriter(@machine)
+  var gaps = List<Gap>()
+  for point in @points() {
+    if not covered.has(point) { gaps.push(Gap { point, example: writer.failing_at(point) }) }
+  }
+
+  gaps
 }
 
 // The message of the sample that fails exactly as this text does.
@@ -165,7 +183,7 @@ pub spec fn Parser.recorded_message(self, text: Str) -> Text? {
 
 // The audit can be trusted: an error goes without a sample's message only at a point that it lists.
 pub proof fn audit_lists_every_unexplained_error(parser: Parser, text: Str) {
-  claim if parser.check(text) is some(error) {
-    (error.sample is none) == parser.audit().has(error.situation.point)
+  claim if parser.check(text) is some(error) and parser.audit() returns gaps {
+    (error.sample is none) == gaps.any(gap => gap.point == error.situation.point)
   }
 }

@@ -114,16 +114,19 @@ test "accepted samples keep their messages" (attempts: List<(List<Word>, Bool)>)
 
 test "the audit lists the points that have no message, until they get one" {
   var parser = Parser("list = '[' (item (',' item)*)? ']';\nitem = 'x' | '-' 'x';")
-  expect parser.audit() == parser.points()
+  expect parser.audit().map(gap => gap.point) == parser.points()
   parser.add(Sample { input: "[x", message: "close the list" })
   parser.add(Sample { input: "[[", message: "lists don't nest" })
-  expect parser.audit().map(point => "{point}") == [
-    "grammar line 1, in list: • list = '[' (item (',' item)*)? ']';",
-    "grammar line 1, in list: list = '[' (item (',' • item)*)? ']';",
-    "grammar line 1, in list: list = '[' (item (',' item)*)? ']' • ;",
-    "grammar line 2, in item: item = 'x' | '-' • 'x';",
+  expect parser.audit().map(gap => "{gap}") == [
+    `grammar line 1, in list: • list = '[' (item (',' item)*)? ']';  (try "")`,
+    `grammar line 1, in list: list = '[' (item (',' • item)*)? ']';  (try "[ x ,")`,
+    `grammar line 1, in list: list = '[' (item (',' item)*)? ']' • ;  (try "[ ] x")`,
+    `grammar line 2, in item: item = 'x' | '-' • 'x';  (try "[ -")`,
   ]
 
-  for input in ["x", "[x,]", "[]]", "[-]"] { parser.add(Sample { input, message: "wrong" }) }
+  for gap in parser.audit() {
+    parser.add(Sample { input: try gap.example, message: "wrong" })
+  }
+
   expect parser.audit().is_empty()
 }

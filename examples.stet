@@ -1,0 +1,141 @@
+// Writes a short input that fails at a given point.
+import ./grammar { Grammar }
+import ./machine { Machine }
+import ./situation { Point }
+
+// Each rule can double the shortest input, so a small grammar can need more than memory holds.
+const max_example_tokens = 10_000
+const too_long = max_example_tokens + 1
+
+// What's put between tokens. Each is tried, since the grammar may skip any of them, or none.
+const separators: List<Text> = [" ", "", "\n", "\t"]
+
+pub type ExampleWriter {
+  machine: read Machine,
+  nodes: Map<Point, Size>,
+  spellings: Map<Size, Text>,
+  // For each node, the fewest tokens that it can match, or `too_long`.
+  shortest: List<Size>,
+  // For each node but the root, the one around it on a shortest way down from the root.
+  parents: Map<Size, Size>,
+}
+
+pub fn ExampleWriter.new(machine: Machine) -> ExampleWriter {
+  var nodes = Map<Point, Size>()
+  for node, point in machine.points { nodes[point] = node }
+  ExampleWriter {
+    machine,
+    nodes,
+    spellings: machine.grammar.lexer.spellings(),
+    shortest: shortest_lengths(machine.grammar),
+    parents: find_parents(machine.grammar),
+  }
+}
+
+// The tokens are chosen from the grammar, but their spellings may run together, so each candidate
+// is parsed to see that it does fail at the point.
+pub fn ExampleWriter.failing_at(self, point: Point) -> Text? {
+  node = try @nodes.get(point)
+  words = try @spell(@nodes_before(node))
+
+  // An input that just stops is wrong everywhere but at the end, which needs something extra.
+  endings = if node == @machine.grammar.end_node() { @extras() } else { [List<Text>()] }
+  for separator in separators {
+    for ending in endings {
+      text = (copy words + ending).join(separator)
+      if @machine.failure(text)?.situation.point == point { return text }
+    }
+  }
+
+  none
+}
+
+fn ExampleWriter.extras(self) -> List<List<Text>> {
+  characters = @machine.grammar.lexer.distinct_characters().map(character => "{character}")
+  (@spellings.values() + characters).map(word => [word])
+}
+
+// Returns nodes that lead up to a failure point if each is matched in turn.
+fn ExampleWriter.nodes_before(self, point_node: Size) -> List<Size> {
+  var backward = @earlier_siblings(point_node).reversed()
+
+  // The point's sequence is only entered if it consumes something before the point.
+  if @parents[point_node] != @machine.grammar.root_node()
+      and backward.all(node => @shortest[node] == 0) {
+    backward = [@required_part(backward)]
+  }
+
+  var node = @parents[point_node]
+  while @parents.get(node) is some(parent) {
+    backward.append(@earlier_siblings(node).reversed())
+    node = parent
+  }
+
+  backward.reversed()
+}
+
+fn ExampleWriter.earlier_siblings(self, node: Size) -> [Size] {
+  :sequence(items) = @machine.grammar.nodes[@parents[node]].shape else return []
+  items[..items.find(node) else panic("a node is inside its parent")]
+}
+
+// Given nodes that can all be empty, returns one inside them that has to consume a token.
+fn ExampleWriter.required_part(self, nodes: [Size]) -> Size {
+  var candidates = copy nodes
+  loop {
+    node = candidates.first_where(each => not @machine.lookahead.first[each].is_empty())
+      else panic("something can be consumed before a failure point")
+    if @shortest[node] > 0 { return node }
+    candidates = @machine.grammar.inside(node)
+  }
+}
+
+// Returns the words of a shortest match of the nodes, or none if there are too many.
+fn ExampleWriter.spell(self, nodes: [Size]) -> List<Text>? {
+  if nodes.sum(node => @shortest[node]) > max_example_tokens { return none }
+  var words = List<Text>(), pending = nodes.reversed()
+  while pending.pop() is some(node) {
+    if @shortest[node] == 0 { continue }
+    match @machine.grammar.nodes[node].shape {
+      :token(kind) => words.push(try @spellings.get(kind))
+      :choice(alternatives) => pending.push(try alternatives.min_by(each => @shortest[each]))
+      :call(_) | :sequence(_) | :repeat(_) =>
+        pending.append(@machine.grammar.inside(node).reversed())
+    }
+  }
+
+  words
+}
+
+fn shortest_lengths(grammar: Grammar) -> List<Size> {
+  var shortest = List<Size>.filled(grammar.nodes.size, too_long)
+  grammar.settle_outward(node => {
+    inner = grammar.inside(node).map(each => shortest[each])
+    length = match grammar.nodes[node].shape {
+      :token(_) => 1
+      :call(_) | :sequence(_) => inner.sum()
+      :choice(_) => inner.min() else panic("a choice has alternatives")
+      :repeat(_) => 0
+    }
+
+    if length >= shortest[node] { return false }
+    shortest[node] = length
+    true
+  })
+
+  shortest
+}
+
+fn find_parents(grammar: Grammar) -> Map<Size, Size> {
+  var parents = Map<Size, Size>(), queue = Deque<Size>()
+  queue.push_back(grammar.root_node())
+  while queue.pop_front() is some(node) {
+    for inner in grammar.inside(node) {
+      if parents.has(inner) { continue }
+      parents[inner] = node
+      queue.push_back(inner)
+    }
+  }
+
+  parents
+}

@@ -1,0 +1,48 @@
+import ./fixtures { statements }
+
+fn examples_of(source: Str) -> List<Text> {
+  machine = Machine(source)
+  writer = ExampleWriter(machine)
+  machine.points.values().map(point => writer.failing_at(point) else "(none)")
+}
+
+test "examples are short, and spell out named tokens" {
+  expect examples_of(statements) == [
+    "a",
+    "let",
+    "let a",
+    "let a =",
+    "let a = 0",
+    "print",
+    "print 0",
+    "do",
+    "let a = 0 +",
+    "let a = (",
+    "let a = ( 0",
+    "let a = a ( 0 ,",
+    "let a = a (",
+  ]
+}
+
+test "an optional item is written if the point can't be reached without it" {
+  expect examples_of("r = (o 'b')*; o = ('x' 'y')?;") == ["x y", "y", "x"]
+}
+
+test "a name isn't spelled as a keyword" {
+  expect examples_of("r = 'a' N 'a'; %token N = [a-z];") == ["", "a", "a b", "a b a a"]
+}
+
+test "tokens aren't spaced out if the grammar doesn't skip spaces" {
+  expect examples_of("r = N '-' N; %token N = [0-9]+; %skip = ;") == ["", "0", "0-", "0-0-"]
+}
+
+test "a point that no text reaches has no example" {
+  expect examples_of("r = N N 'x'; %token N = [0-9]+; %skip = ;") == ["", "0", "(none)", "(none)"]
+  expect examples_of("r = ANY*; %token ANY = [^];") == ["(none)"]
+}
+
+test "an example that would be astronomically long is left out" {
+  doubling = List.filled_by(100, level => "r{level} = r{level + 1} r{level + 1};").join("\n")
+  examples = examples_of("{doubling} r100 = 'x';")
+  expect examples[1] == "(none)" and examples.last() == "x"
+}
