@@ -1,0 +1,65 @@
+// Runs inputs and grammars far larger than a small language has, and prints how long each took.
+import syntax_errors { Parser, Sample }
+
+const arithmetic = """
+  program   = statement*;
+  statement = "let" NAME "=" sum ";";
+  sum       = product (("+" | "-") product)*;
+  product   = factor (("*" | "/") factor)*;
+  factor    = NUMBER | NAME | "(" sum ")" | "*" factor;
+  %token NAME   = [a-z_]+;
+  %token NUMBER = [0-9]+;
+  %skip = [ \\n]+ | "/*" ([^*] | "*"+ [^*/])* "*"+ "/";
+  """
+
+fn timed(title: Str, passes: fn() -> Bool) {
+  start = Clock.monotonic()
+  if not passes() { panic("a wrong answer for: {title}") }
+  Console.print("{title}: {Clock.monotonic() - start}")
+}
+
+fn large_inputs() {
+  parser = Parser(arithmetic, [Sample { input: "let a = (1;", message: "close it" }])
+  lines = "let total = (price + 12) * count / 100; /* note */\n".repeat(200_000)
+  timed("check 10 MB", () => parser.check(lines) is none)
+  timed("parse 10 MB", () => {
+    tree = parser.parse(lines) catch _ { return false }
+    tree.root().children().size == 200_000
+  })
+
+  timed(
+    "a million open brackets",
+    () => parser.check("let a = {"(".repeat(1_000_000)}1")?.message == "close it",
+  )
+  timed(
+    "a million unclosed comments",
+    () => parser.check("let a = 1 {"/* 1 ".repeat(1_000_000)};") is none,
+  )
+}
+
+// Each rule has its own keyword and three failure points, and may hold the next rule.
+fn large_grammar(rule_count: Size) {
+  rules = List.filled_by(rule_count, n => "r{n} = 'word{n}' '(' NAME r{n + 1}? ')';")
+  source = "{rules.join("\n")}\nr{rule_count} = 'last'; %token NAME = [a-z]+;"
+  start = Clock.monotonic()
+  var parser = Parser(source)
+  gaps = parser.audit()
+  if gaps.size != 3 * rule_count + 2 { panic("the audit has {gaps.size} gaps") }
+  Console.print("read and audit {rule_count} rules: {Clock.monotonic() - start}")
+
+  samples =
+    gaps.map(gap => Sample { input: gap.example else panic("no example"), message: "{gap.point}" })
+  timed("add {samples.size} samples, and get each message back", () => {
+    for sample in samples {
+      parser.add(sample) catch _ { return false }
+    }
+
+    samples.all(sample => parser.check("{sample.input} $")?.message == sample.message)
+      and parser.audit().is_empty()
+  })
+}
+
+fn main() {
+  large_inputs()
+  large_grammar(1000)
+}
