@@ -53,6 +53,8 @@ pub fn Lexer.new(patterns: [List<Part>]) -> Lexer {
 // Returns the longest match at `start` that isn't empty. A tie goes to the earlier pattern. The
 // calls that share footprints must be for one text, and none may start inside an earlier match.
 pub fn Lexer.longest_match(self, text: Str, start: Size, edit footprints: Footprints) -> Match? {
+  require text.is_boundary(start)
+
   var state: u32 = start_state, offset = start, longest: Match? = none
   while offset < text.size {
     (band, width) = @alphabet.band_at(text, offset)

@@ -84,6 +84,10 @@ pub fn Parser.new(grammar: Str, samples: [Sample] = []) -> Parser fails GrammarE
     every sample in samples { result.recorded_message(sample.input) == sample.message }
   }
 
+  claim if succeeds {
+    every _, kept in result.catalog.samples { samples.has(kept) }
+  }
+
   var parser = Parser { machine: Machine(grammar), catalog: Catalog() }
   for sample in samples { parser.add(sample) }
   parser
@@ -98,6 +102,10 @@ pub fn Parser.add(edit self, sample: Sample) fails Refusal {
   claim if fails { identical(self, old self) }
   claim identical(@machine, old @machine)
   claim if succeeds { @recorded_message(sample.input) == sample.message }
+  claim every recorded, kept in @catalog.samples {
+    kept == sample or (old self).catalog.samples.get(recorded) == kept
+  }
+
   claim every text: Text {
     if @machine.failure(text) returns _ and (old self).recorded_message(text) is some(message) {
       @recorded_message(text) == message
