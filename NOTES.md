@@ -16,3 +16,13 @@ The spec is a short brief, so these were decided without the owner.
 5. The audit lists exactly the failure points that have no message.
 6. Valid input is never rejected, and wrong input is reported at the first token that can't belong, with just the tokens that could.
 7. A grammar that one token of lookahead can't parse is refused.
+
+## Other rules
+- Only the first error in a text is reported.
+- A sample that fails like an earlier one and has the same message is accepted, and errors go on naming the earlier one.
+- A message is used just as it was given, even if it's empty.
+- Each character at which no token begins is its own kind of token, so `$` and `@` can have different messages. An unclosed string is found as its opening quote.
+- A rule that could have ended before the wrong token doesn't count as open, though the tokens that would have continued it count as expected.
+- A rule that's used in several places has one set of points, and the open rules tell its callers apart.
+- The audit works from the grammar's tokens, so it may list a point that no text reaches, as when two tokens always run together. Such a point has no example, and nor has one whose example would be over 10,000 tokens.
+- In a tree, a required rule that matched nothing has an empty node, which is placed at the next token.
