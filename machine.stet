@@ -18,6 +18,8 @@ pub type Machine {
   // The nodes at which a parse can get stuck, in the order of the grammar's text.
   pub readonly points: Map<Size, Point>,
 }
+  // Messages are kept by point, so two nodes with one point would borrow each other's.
+  claim in_text_order(@points.values())
 
 // `start` and `end` are the offsets of the token that was found.
 pub data Failure { situation: Situation, start: Size, end: Size }
@@ -39,7 +41,15 @@ pub fn Machine.new(source: Str) -> Machine fails GrammarError {
     points[node] = point_at(grammar, node, lines)
   }
 
+  if not in_text_order(points.values()) { panic("each point has a place of its own") }
   Machine { grammar, lookahead, points }
+}
+
+// Returns whether each point is further on in the grammar's text than the one before it.
+fn in_text_order(points: [Point]) -> Bool {
+  every i in 1..points.size {
+    (points[i - 1].line, points[i - 1].column) < (points[i].line, points[i].column)
+  }
 }
 
 // A node is only entered if the next token can begin it, or if it can be empty. So apart from the

@@ -30,6 +30,20 @@ test "two uses of one token are two points" {
   expect situations[0] == Situation { ..situations[1], point: situations[0].point }
 }
 
+test "a point has the line and the column of its item, counting characters" {
+  points =
+    Machine("r = 'é' 'a' ('b' 'c')+\r\n\t(('d')) ('e' | 'f') s;\ns = 'g' 'h';").points.values()
+  expect points.map(point => "{point.line}:{point.column} {point.rule}")
+    == ["1:1 r", "1:9 r", "1:13 r", "1:18 r", "2:4 r", "2:10 r", "2:22 r", "2:23 r", "3:9 s"]
+}
+
+test "the check of the points' order notices a shared place and a step backward" {
+  at = Point { line: 2, column: 5, rule: "r", excerpt: "" }
+  expect in_text_order([at, Point { ..at, column: 6 }, Point { ..at, line: 3, column: 1 }])
+  expect not in_text_order([at, Point { ..at, rule: "s", excerpt: "other" }])
+  expect not in_text_order([at, Point { ..at, line: 1, column: 9 }])
+}
+
 test "both ends of the input are points" {
   expect stuck("", "r = 'a';").point.excerpt == "• r = 'a';"
   expect stuck("a a", "r = 'a';").point.excerpt == "r = 'a' • ;"

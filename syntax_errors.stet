@@ -165,7 +165,15 @@ pub fn Parser.parse(self, text: Str) -> Tree fails SyntaxError {
 }
 
 // Returns every point at which a parse can fail, in the order of the grammar's text.
-pub fn Parser.points(self) -> List<Point> { @machine.points.values() }
+pub fn Parser.points(self) -> List<Point> {
+  claim every later in 0..result.size {
+    every earlier in 0..later {
+      (result[earlier].line, result[earlier].column) < (result[later].line, result[later].column)
+    }
+  }
+
+  @machine.points.values()
+}
 
 // Returns the failure points that have no message yet, in the order of the grammar's text.
 pub fn Parser.audit(self) -> List<Gap> {

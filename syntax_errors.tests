@@ -36,6 +36,15 @@ test "a point with no sample borrows nothing, even if it expects the same tokens
   expect error.message == `expected ";" or "+", but found the end of the input`
 }
 
+test "a message isn't borrowed by another place that looks just the same" {
+  // An excerpt is only part of a long line, so the points in the middle differ by column alone.
+  var parser = Parser("r = {"'a' ".repeat(100)};")
+  parser.add(Sample { input: "a".repeat(50), message: "half is missing" })
+  error = try parser.check("a".repeat(51))
+  expect error.situation.point.excerpt == parser.check("a".repeat(50))?.situation.point.excerpt
+  expect error.sample is none and parser.audit().size == 100
+}
+
 test "an error says where it is, counting characters" {
   error = try taught().check("# é\nlet a = (1 12;")
   expect "{error}" == "2:12: close the bracket" and (error.start, error.end) == (16, 18)
