@@ -1,5 +1,3 @@
-import ./tokens { Token }
-
 // The rules and the expected tokens are separated by spaces.
 fn situation(rules: Str, expected: Str, found: Str, line: Int = 1) -> Situation {
   Situation {
@@ -46,4 +44,32 @@ test "a poor match at the same point beats a perfect one at another" {
   poor = situation("z", "y", "?")
   expect catalog_of([elsewhere, poor]).closest(failure) == poor
   expect catalog_of([elsewhere]).closest(failure) is none
+}
+
+test "each kind of token is found as itself" {
+  kinds: List<Token> = [
+    :named("A"),
+    :named("B"),
+    :literal("A"),
+    :literal("B"),
+    :stray('A'),
+    :stray('B'),
+    :end,
+  ]
+  recorded = kinds.map(found => Situation { ..situation("a", "x", ""), found })
+  wanted = recorded[each(0..7)]
+  expect catalog_of(recorded).closest(Situation { ..wanted, open_rules: ["z"] }) == wanted
+}
+
+test "every shared rule counts, however many there are" {
+  shared = "r ".repeat(each(1, 3, 4, 100))
+  (nearer, farther) = (situation("z z a {shared}", "y", "!"), situation("b {shared}", "x", "!"))
+  expect catalog_of([farther, nearer]).closest(situation("a {shared}", "x", "!")) == nearer
+}
+
+test "a token that's expected by just one side counts the same on either" {
+  failure = situation("a", "x y", "!")
+  tied = [situation("a", "x", "!"), situation("a", "x y z", "!")]
+  expect catalog_of(tied).closest(failure) == tied[0]
+  expect catalog_of(tied.reversed()).closest(failure) == tied[1]
 }
