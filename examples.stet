@@ -11,7 +11,7 @@ const too_long = max_example_tokens + 1
 const separators: List<Text> = [" ", "", "\n", "\t"]
 
 pub type ExampleWriter {
-  machine: read Machine,
+  pub readonly machine: read Machine,
   nodes: Map<Point, Size>,
   spellings: Map<Size, Text>,
   // For each node, the fewest tokens that it can match, or `too_long`.
@@ -21,6 +21,8 @@ pub type ExampleWriter {
 }
 
 pub fn ExampleWriter.new(machine: Machine) -> ExampleWriter {
+  claim identical(result.machine, machine)
+
   var nodes = Map<Point, Size>()
   for node, point in machine.points { nodes[point] = node }
   ExampleWriter {
@@ -35,6 +37,8 @@ pub fn ExampleWriter.new(machine: Machine) -> ExampleWriter {
 // The tokens are chosen from the grammar, but their spellings may run together, so each candidate
 // is parsed to see that it does fail at the point.
 pub fn ExampleWriter.failing_at(self, point: Point) -> Text? {
+  claim if result is some(text) { @machine.failure(text)?.situation.point == point }
+
   node = try @nodes.get(point)
   words = try @spell(@nodes_before(node))
 

@@ -88,6 +88,18 @@ pub fn Parser.new(grammar: Str, samples: [Sample] = []) -> Parser fails GrammarE
     every _, kept in result.catalog.samples { samples.has(kept) }
   }
 
+  claim if succeeds { identical(result.machine, Machine(grammar)) }
+
+  // A sample is refused only if it's valid, or fails like another that has a different message.
+  claim if Machine(grammar) returns machine and fails {
+    any sample in samples {
+      machine.failure(sample.input) is none or any other in samples {
+        other.message != sample.message
+          and machine.failure(other.input)?.situation == machine.failure(sample.input)?.situation
+      }
+    }
+  }
+
   var parser = Parser { machine: Machine(grammar), catalog: Catalog() }
   for sample in samples { parser.add(sample) }
   parser
@@ -112,6 +124,21 @@ pub fn Parser.add(edit self, sample: Sample) fails Refusal {
     }
   }
 
+  // A refusal says what's wrong.
+  claim if fails :valid(refused) { refused == sample and @machine.failure(sample.input) is none }
+  claim if fails :conflict(conflict) {
+    conflict.sample == sample
+      and @machine.failure(sample.input)?.situation == conflict.situation
+      and @catalog.samples.get(conflict.situation) == conflict.earlier
+  }
+
+  // The samples stay in the order in which they were added, which settles ties.
+  claim @catalog.samples.size >= (old self).catalog.samples.size
+  claim every at in 0..(old self).catalog.samples.size {
+    @catalog.samples.key_at(at) == (old self).catalog.samples.key_at(at)
+      and @catalog.samples.value_at(at) == (old self).catalog.samples.value_at(at)
+  }
+
   failure = @machine.failure(sample.input) else fail :valid(sample)
   if @catalog.samples.get(failure.situation) is some(earlier)
       and earlier.message != sample.message {
@@ -124,6 +151,8 @@ pub fn Parser.add(edit self, sample: Sample) fails Refusal {
 // Returns the first syntax error in a text, or none if it's valid.
 pub fn Parser.check(self, text: Str) -> SyntaxError? {
   claim result?.situation == @machine.failure(text)?.situation
+  claim result?.start == @machine.failure(text)?.start
+    and result?.end == @machine.failure(text)?.end
   claim if result is some(error) { @points().has(error.situation.point) }
   claim if @recorded_message(text) is some(message) { result?.message == message }
 
@@ -134,6 +163,7 @@ pub fn Parser.check(self, text: Str) -> SyntaxError? {
 
   claim if result is some(error) and error.sample is some(sample) {
     error.message == sample.message
+      and @catalog.samples.values().has(sample)
       and @machine.failure(sample.input)?.situation.point == error.situation.point
   }
 
@@ -160,6 +190,8 @@ pub fn Parser.check(self, text: Str) -> SyntaxError? {
 // Returns the parse tree of a text, which borrows the parser and the text. It fails with the error
 // that `check` returns.
 pub fn Parser.parse(self, text: Str) -> Tree fails SyntaxError {
+  claim if fails error { @check(text) == error }
+
   if tree.build(@machine, text) is some(built) { return built }
   fail @check(text) else panic("a text that has no tree has an error")
 }
@@ -179,6 +211,11 @@ pub fn Parser.points(self) -> List<Point> {
 pub fn Parser.audit(self) -> List<Gap> {
   claim every point: Point {
     result.any(gap => gap.point == point) == (@points().has(point) and not @catalog.covers(point))
+  }
+
+  claim result.map(gap => gap.point) == @points().filter(point => not @catalog.covers(point))
+  claim every gap in result {
+    if gap.example is some(text) { @machine.failure(text)?.situation.point == gap.point }
   }
 
   covered = @catalog.covered_points()

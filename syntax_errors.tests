@@ -30,6 +30,18 @@ test "the open rules choose between samples at one point" {
   expect parser.check("let a = 1 + (b;")?.sample == no_bracket
 }
 
+test "of two samples that are as close, the one that was added first speaks" {
+  tied = ["$", "@"].map(stray => Sample { input: "print 1 {stray}", message: "no {stray}" })
+  expect Parser(statements, tied).check("print 1 ?")?.message == "no $"
+  expect Parser(statements, tied.reversed()).check("print 1 ?")?.message == "no @"
+}
+
+test "a message is used as it was given, even if it's empty" {
+  message = each("", " \{x}\n")
+  expect Parser(statements, [Sample { input: "print", message }]).check("print ;")?.message
+    == message
+}
+
 test "a point with no sample borrows nothing, even if it expects the same tokens" {
   error = try taught().check("print 1")
   expect error.sample is none
@@ -61,6 +73,7 @@ test "parse returns a tree, or fails with the error that check returns" {
 test "a valid sample is refused" {
   sample = Sample { input: each("print 1;", ""), message: "wrong" }
   expect Parser(statements, [sample]) fails Refusal.valid(sample)
+  expect "{Refusal.valid(sample)}" == "the sample \"{sample.input}\" is valid input"
 }
 
 test "a sample that fails like an earlier one needs the same message" {
@@ -138,4 +151,9 @@ test "the audit lists the points that have no message, until they get one" {
   }
 
   expect parser.audit().is_empty()
+}
+
+test "a gap with no example is shown without one" {
+  expect Parser("r = ANY*; %token ANY = [^];").audit().map(gap => "{gap}")
+    == ["grammar line 1, in r: r = ANY* • ; %token ANY = [^];"]
 }
