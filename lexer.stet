@@ -54,6 +54,7 @@ pub fn Lexer.new(patterns: [List<Part>]) -> Lexer {
 // calls that share footprints must be for one text, and none may start inside an earlier match.
 pub fn Lexer.longest_match(self, text: Str, start: Size, edit footprints: Footprints) -> Match? {
   require text.is_boundary(start)
+  claim if result is some(found) { found.end > start }
 
   var state: u32 = start_state, offset = start, longest: Match? = none
   while offset < text.size {

@@ -25,7 +25,7 @@ pub type Machine {
 pub data Failure { situation: Situation, start: Size, end: Size }
 
 // A token in the text. A stray character has a kind that's past the end of the grammar's tokens.
-pub data Lexeme { kind: Size, start: Size, end: Size }
+pub data Lexeme { kind: Size, start: Size, end: Size } where start <= end
 
 // `opened` has a rule, and the offset of the next token.
 pub type Event = opened(Size, Size) | consumed(Lexeme) | closed

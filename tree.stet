@@ -9,6 +9,9 @@ pub type Tree { grammar: read Grammar, text: Str, entries: List<Entry> }
 
 // `after` is the position of the first later entry that isn't inside this one.
 type Entry { label: Label, start: Size, end: Size, after: Size }
+  // Otherwise `Node.source` would panic.
+  claim @start <= @end
+
 type Label = rule(u32) | token(u32)
 
 // A rule or a token in a tree. Groups and repetitions have no nodes of their own.

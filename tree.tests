@@ -12,6 +12,22 @@ test "a rule that matches nothing has a node, unless it's optional and left out"
   expect printed(statements, " ") == "(program)"
 }
 
+test "a rule that matched nothing has no text, and is placed at the next token" {
+  machine = Machine("r = e 'a' e s e; s = 'b' e; e = ;")
+  root = (try build(machine, " a  b   ")).root()
+  expect root.children().map(node => "{node.start()}:{node.source()}")
+    == ["1:", "1:a", "4:", "4:b", "8:"]
+  expect root.children()[3].children().map(node => "{node.start()}:{node.source()}")
+    == ["4:b", "8:"]
+  expect (root.start(), root.source()) == (1, "a  b")
+}
+
+test "the root of a text with no tokens is at its end" {
+  machine = Machine(statements)
+  root = (try build(machine, " # note")).root()
+  expect (root.start(), root.source()) == (7, "") and root.children().is_empty()
+}
+
 test "wrong input has no tree" { expect printed(statements, "print") is none }
 
 test "nodes have names, text and children" {
