@@ -1,58 +1,15 @@
 // Compares the machine with a model that knows nothing of FIRST or FOLLOW sets. The model tries
 // every leftmost derivation, and one token of lookahead is enough if no two survive the same token.
-import random
 import ./examples { ExampleWriter }
 import ./machine { Machine }
 import ./problems { GrammarError }
+import ./random_grammar { Item, Place, RandomGrammar, letters }
 
-const letters: List<Text> = ["a", "b", "c", "d"]
 const end_mark = "$"
 
-type Symbol = letter(Text) | rule(Int) | close(Int)
-type Suffix = once | optional | any_number | several
+type Model { grammar: RandomGrammar }
 
-// Each item is written on a line of its own, so its line identifies a failure point.
-type Item { symbol: Symbol, suffix: Suffix = :once, line: Int = 0 }
-
-// Each rule is a list of alternatives. `end_line` has the first rule's semicolon.
-pub type Model { rules: List<List<List<Item>>>, lines: List<Text>, end_line: Int }
-
-pub fn Model.new(seed: Int) -> Model {
-  var rng = random.new(seed), model = Model { rules: [], lines: [], end_line: 0 }
-  rule_count = 1 + rng.below(3)
-  for rule in 0..rule_count {
-    var alternatives = List<List<Item>>()
-    for index in 0..1 + rng.below(2) {
-      model.lines.push(if index == 0 { "r{rule} =" } else { "|" })
-      var items = List<Item>()
-      for _ in 0..rng.below(4) { items.push(model.write_item(edit rng, rule_count)) }
-      alternatives.push(items)
-    }
-
-    model.lines.push(";")
-    model.rules.push(alternatives)
-    if rule == 0 { model.end_line = model.lines.size }
-  }
-
-  model
-}
-
-fn Model.write_item(edit self, edit rng: random.Rng, rule_count: Int) -> Item {
-  rule = rng.below(rule_count)
-  letter = letters[rng.below(letters.size)]
-  is_rule = rng.below(3) == 0
-  (suffix, mark) = match rng.below(8) {
-    0 => (Suffix.optional, "?")
-    1 => (Suffix.any_number, "*")
-    2 => (Suffix.several, "+")
-    else => (Suffix.once, "")
-  }
-
-  @lines.push(if is_rule { "r{rule}{mark}" } else { "'{letter}'{mark}" })
-  Item { symbol: if is_rule { :rule(rule) } else { :letter(letter) }, suffix, line: @lines.size }
-}
-
-pub fn Model.source(self) -> Text { @lines.join("\n") }
+fn Model.new(seed: Int) -> Model { Model { grammar: RandomGrammar(seed) } }
 
 // Returns what an item can be rewritten as, or none for a plain letter.
 fn Model.rewrites(self, item: Item) -> List<List<Item>>? {
@@ -62,7 +19,9 @@ fn Model.rewrites(self, item: Item) -> List<List<Item>>? {
     (:optional, _) => [[], [once]]
     (:any_number, _) => [[], [once, more]]
     (:several, _) => [[once, more]]
-    (:once, :rule(rule)) => @rules[rule].map(items => items + [Item { symbol: :close(rule) }])
+    (:once, :rule(rule)) =>
+      @grammar.rules[rule].alternatives.map(items => items + [Item { symbol: :close(rule) }])
+    (:once, :group(group)) => @grammar.groups[group]
     (:once, :close(_)) => [[]]
     (:once, :letter(_)) => none
   }
@@ -95,8 +54,8 @@ type State { prefix: Text, rest: List<Item>, next: List<Text> = [] }
 // Returns the states nearest the start, or none if a token doesn't decide what to do in one.
 fn Model.explore(self, limit: Int) -> List<State>? {
   start: List<Item> = [
-    Item { symbol: :rule(0), line: 1 },
-    Item { symbol: :letter(end_mark), line: @end_line },
+    Item { symbol: :rule(0), place: @grammar.rules[0].start },
+    Item { symbol: :letter(end_mark), place: @grammar.rules[0].end },
   ]
 
   var queue = Deque<State>(), seen = Set<List<Item>>(), states = List<State>()
@@ -118,8 +77,8 @@ fn Model.explore(self, limit: Int) -> List<State>? {
   states
 }
 
-// Tries every wrong continuation of a state, and returns the line of the point where they fail.
-fn Model.compare(self, machine: Machine, state: State) -> Int {
+// Tries every wrong continuation of a state, and returns the place of the point where they fail.
+fn Model.compare(self, machine: Machine, state: State) -> Place {
   stuck = state.rest.find_where(item => not @can_be_empty(item)) else panic("the end is required")
   open_rules = state.rest[stuck..].reversed().filter_map(item => match item.symbol {
     :close(rule) => some("r{rule}")
@@ -140,18 +99,18 @@ fn Model.compare(self, machine: Machine, state: State) -> Int {
     })
 
     expect found.start == state.prefix.size and expected.sorted() == state.next
-    expect found.situation.point.line == state.rest[stuck].line
+    expect (found.situation.point.line, found.situation.point.column) == state.rest[stuck].place
     expect found.situation.open_rules == open_rules
   }
 
-  state.rest[stuck].line
+  state.rest[stuck].place
 }
 
 test "random grammars are refused, and fail, just as the model says" {
-  var accepted = 0, refused = 0
+  var accepted = 0, with_groups = 0, refused = 0
   for seed in 0..6000 {
     model = Model(seed)
-    machine = Machine(model.source()) catch error {
+    machine = Machine(model.grammar.source) catch error {
       if error.problem is :unused_rule(_) | :endless_rule(_) { continue }
       expect model.explore(2000) is none
       refused += 1
@@ -159,17 +118,19 @@ test "random grammars are refused, and fail, just as the model says" {
     }
 
     states = model.explore(150) else panic("an undecided grammar was accepted")
-    lines = Set.of(states.map(state => model.compare(machine, state)))
-    expect lines.keys().sorted() == machine.points.values().map(point => point.line)
+    places = Set.of(states.map(state => model.compare(machine, state)))
+    expect places.keys().sorted()
+      == machine.points.values().map(point => (point.line, point.column))
     accepted += 1
+    if not model.grammar.groups.is_empty() { with_groups += 1 }
   }
 
-  expect accepted > 500 and refused > 500
+  expect accepted > 1000 and with_groups > 250 and refused > 500
 }
 
 test "every failure point of a random grammar gets an example" {
   for seed in 0..6000 {
-    machine = Machine(Model(seed).source()) catch _ { continue }
+    machine = Machine(RandomGrammar(seed).source) catch _ { continue }
     writer = ExampleWriter(machine)
     for _, point in machine.points {
       expect machine.failure(try writer.failing_at(point))?.situation.point == point
