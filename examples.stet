@@ -7,8 +7,7 @@ import ./situation { Point }
 const max_example_tokens = 10_000
 const too_long = max_example_tokens + 1
 
-// What's put between tokens. Each is tried, since the grammar may skip any of them, or none.
-const separators: List<Text> = [" ", "", "\n", "\t"]
+const usual_separators: List<Text> = [" ", "", "\n", "\t"]
 
 pub type ExampleWriter {
   pub readonly machine: read Machine,
@@ -44,7 +43,7 @@ pub fn ExampleWriter.failing_at(self, point: Point) -> Text? {
 
   // An input that just stops is wrong everywhere but at the end, which needs something extra.
   endings = if node == @machine.grammar.end_node() { @extras() } else { [List<Text>()] }
-  for separator in separators {
+  for separator in @separators() {
     for ending in endings {
       text = (copy words + ending).join(separator)
       if @machine.failure(text)?.situation.point == point { return text }
@@ -52,6 +51,13 @@ pub fn ExampleWriter.failing_at(self, point: Point) -> Text? {
   }
 
   none
+}
+
+// What's put between tokens. Each is tried, since a grammar may skip any whitespace, nothing, or
+// something else. What it skips is spelled in the place of the end of the input.
+fn ExampleWriter.separators(self) -> List<Text> {
+  skipped = @spellings.get(@machine.grammar.end_kind()) else return usual_separators
+  usual_separators + [skipped]
 }
 
 fn ExampleWriter.extras(self) -> List<List<Text>> {

@@ -36,6 +36,11 @@ test "tokens aren't spaced out if the grammar doesn't skip spaces" {
   expect examples_of("r = N '-' N; %token N = [0-9]+; %skip = ;") == ["", "0", "0-", "0-0-"]
 }
 
+test "tokens are kept apart by what the grammar skips, even if it isn't whitespace" {
+  expect examples_of("r = N N 'x'; %token N = [0-9]+; %skip = {each("'_'", "'_'*")};")
+    == ["", "0", "0_0", "0_0_x_x"]
+}
+
 test "a point that no text reaches has no example" {
   expect examples_of("r = N N 'x'; %token N = [0-9]+; %skip = ;") == ["", "0", "(none)", "(none)"]
   expect examples_of("r = ANY*; %token ANY = [^];") == ["(none)"]

@@ -83,13 +83,14 @@ pub fn Lexer.distinct_characters(self) -> List<Char> {
   candidates.filter(character => bands.add(band_of(@alphabet.starts, Int(character))))
 }
 
-// Returns a shortest text for each pattern that can be found, by a breadth-first search.
+// Returns a shortest text for each pattern that can be found, by a breadth-first search. Like a
+// match, it's never empty.
 pub fn Lexer.spellings(self) -> Map<Size, Text> {
   characters = @distinct_characters()
   var spellings = Map<Size, Text>(), queue = Deque<(u32, Text)>(), seen = Set<u32>.of([dead_state])
   queue.push_back((start_state, ""))
   while queue.pop_front() is some((state, text)) {
-    if @accepted[state] is some(pattern) and not spellings.has(pattern) {
+    if not text.is_empty() and @accepted[state] is some(pattern) and not spellings.has(pattern) {
       spellings[pattern] = text
     }
 

@@ -1,17 +1,19 @@
 // Compares the machine with a model that knows nothing of FIRST or FOLLOW sets. The model tries
 // every leftmost derivation, and one token of lookahead is enough if no two survive the same token.
+import random
 import ./examples { ExampleWriter }
 import ./machine { Machine }
 import ./problems { GrammarError }
-import ./random_grammar { Item, Place, RandomGrammar, letters }
+import ./random_grammar { Item, Place, RandomGrammar, Word }
+import ./tokens { Token }
 
-const end_mark = "$"
+const end_mark = Word { token: :end, spellings: [""] }
 
 type Model { grammar: RandomGrammar }
 
 fn Model.new(seed: Int) -> Model { Model { grammar: RandomGrammar(seed) } }
 
-// Returns what an item can be rewritten as, or none for a plain letter.
+// Returns what an item can be rewritten as, or none for a plain word.
 fn Model.rewrites(self, item: Item) -> List<List<Item>>? {
   once = Item { ..item, suffix: :once }
   more = Item { ..item, suffix: :any_number }
@@ -23,11 +25,11 @@ fn Model.rewrites(self, item: Item) -> List<List<Item>>? {
       @grammar.rules[rule].alternatives.map(items => items + [Item { symbol: :close(rule) }])
     (:once, :group(group)) => @grammar.groups[group]
     (:once, :close(_)) => [[]]
-    (:once, :letter(_)) => none
+    (:once, :word(_)) => none
   }
 }
 
-// Returns each way to rewrite the items until they begin with a letter or are gone, or none if
+// Returns each way to rewrite the items until they begin with a word or are gone, or none if
 // there's no end to that.
 fn Model.openings(self, items: [Item]) -> List<List<Item>>? {
   var done = List<List<Item>>(), pending: List<List<Item>> = [items], steps = 0
@@ -48,57 +50,59 @@ fn Model.can_be_empty(self, item: Item) -> Bool {
   (@openings([item]) else panic("the grammar was explored")).any(form => form.is_empty())
 }
 
-// A valid beginning of an input, with the items that are left and the letters that can come next.
-type State { prefix: Text, rest: List<Item>, next: List<Text> = [] }
+// A valid beginning of an input, with the items that are left and the tokens that can come next.
+type State { prefix: List<Word>, rest: List<Item>, next: Set<Token> = Set() }
 
 // Returns the states nearest the start, or none if a token doesn't decide what to do in one.
 fn Model.explore(self, limit: Int) -> List<State>? {
   start: List<Item> = [
     Item { symbol: :rule(0), place: @grammar.rules[0].start },
-    Item { symbol: :letter(end_mark), place: @grammar.rules[0].end },
+    Item { symbol: :word(end_mark), place: @grammar.rules[0].end },
   ]
 
   var queue = Deque<State>(), seen = Set<List<Item>>(), states = List<State>()
-  queue.push_back(State { prefix: "", rest: start })
+  queue.push_back(State { prefix: [], rest: start })
   while states.size < limit and queue.pop_front() is some(state) {
-    var next = List<Text>()
+    var next = Set<Token>()
     for form in try @openings(state.rest) {
-      :letter(letter) = form[0].symbol else panic("an opening begins with a letter")
-      if next.has(letter) { return none }
-      next.push(letter)
-      if letter != end_mark and seen.add(form[1..]) {
-        queue.push_back(State { prefix: state.prefix + letter, rest: form[1..] })
+      :word(word) = form[0].symbol else panic("an opening begins with a word")
+      if not next.add(word.token) { return none }
+      if word != end_mark and seen.add(form[1..]) {
+        queue.push_back(State { prefix: state.prefix + [word], rest: form[1..] })
       }
     }
 
-    states.push(State { ..state, next: next.sorted() })
+    states.push(State { ..state, next })
   }
 
   states
 }
 
 // Tries every wrong continuation of a state, and returns the place of the point where they fail.
-fn Model.compare(self, machine: Machine, state: State) -> Place {
+fn Model.compare(self, machine: Machine, state: State, edit rng: random.Rng) -> Place {
   stuck = state.rest.find_where(item => not @can_be_empty(item)) else panic("the end is required")
   open_rules = state.rest[stuck..].reversed().filter_map(item => match item.symbol {
     :close(rule) => some("r{rule}")
     else => none
   })
 
-  for letter in letters + [end_mark, "?"] {
-    failure = machine.failure(if letter == end_mark { state.prefix } else { state.prefix + letter })
-    if state.next.has(letter) {
-      expect failure is none or (letter != end_mark and failure?.start == state.prefix.size + 1)
+  var prefix = @grammar.gap(edit rng)
+  for word in state.prefix { prefix.add(word.spell(edit rng) + @grammar.gap(edit rng)) }
+
+  stray = @grammar.vocabulary.stray
+  for word in @grammar.words + [end_mark, Word { token: :stray(stray), spellings: ["{stray}"] }] {
+    text = prefix + word.spell(edit rng)
+    failure = machine.failure(text)
+    if state.next.has(word.token) {
+      expect failure is none or (word != end_mark and failure?.start == text.size)
       continue
     }
 
     found = failure else panic("wrong input was accepted")
-    expected: List<Text> = found.situation.expected.map(token => match token {
-      :literal(spelling) => spelling
-      else => end_mark
-    })
-
-    expect found.start == state.prefix.size and expected.sorted() == state.next
+    expect (found.start, found.end) == (prefix.size, text.size)
+    expect found.situation.found == word.token
+    expect Set.of(found.situation.expected) == state.next
+    expect found.situation.expected.size == state.next.size
     expect (found.situation.point.line, found.situation.point.column) == state.rest[stuck].place
     expect found.situation.open_rules == open_rules
   }
@@ -118,7 +122,8 @@ test "random grammars are refused, and fail, just as the model says" {
     }
 
     states = model.explore(150) else panic("an undecided grammar was accepted")
-    places = Set.of(states.map(state => model.compare(machine, state)))
+    var rng = random.new(seed), places = Set<Place>()
+    for state in states { places.add(model.compare(machine, state, edit rng)) }
     expect places.keys().sorted()
       == machine.points.values().map(point => (point.line, point.column))
     accepted += 1

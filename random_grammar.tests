@@ -1,13 +1,64 @@
 // Makes up small grammars, each as a text for the package and as plain data for a model.
 import random
+import ./tokens { Token }
 
-pub const letters: List<Text> = ["a", "b", "c", "d", "e", "f"]
+// A token, and ways to spell it in an input.
+pub data Word { token: Token, spellings: List<Text> }
+
+// The tokens that a grammar may use, and its %token and %skip definitions. Any two spellings stay
+// apart with any of the `gaps` between them, so a model needs no lexer. No token begins at `stray`.
+pub data Vocabulary { definitions: List<Text>, words: List<Word>, gaps: List<Text>, stray: Char }
+
+fn literals(spellings: Str) -> List<Word> {
+  spellings.words().map(spelling => Word { token: :literal(spelling), spellings: [spelling] })
+}
+
+fn named(name: Str, spellings: List<Text>) -> List<Word> {
+  [Word { token: :named(name), spellings }]
+}
+
+const vocabularies: List<Vocabulary> = [
+  Vocabulary {
+    definitions: [],
+    words: literals("a b c d e f"),
+    gaps: ["", " ", "\r\n\t"],
+    stray: '?',
+  },
+  // Keywords, operators and comments that begin like other tokens.
+  Vocabulary {
+    definitions: [
+      `%token NAME = [a-z]+;`,
+      `%token STRING = '"' [^"]* '"';`,
+      `%skip = [ \n] | '//' [^\n]*;`,
+    ],
+    words: literals("if / =")
+      + named("NAME", ["i", "iffy"])
+      + literals("==")
+      + named("STRING", [`""`, "\"é //\nif\""]),
+    gaps: [" ", "\n ", " // if é\n"],
+    stray: '"',
+  },
+  // Nothing is skipped.
+  Vocabulary {
+    definitions: [`%token DIGIT = [0-9];`, `%token GREEK = [α-ω];`, `%skip = ;`],
+    words: literals("é -> 😀 (") + named("DIGIT", ["0", "9"]) + named("GREEK", ["α", "ω"]),
+    gaps: [""],
+    stray: ' ',
+  },
+  // Tokens would run together, and what keeps them apart isn't whitespace.
+  Vocabulary {
+    definitions: [`%skip = '_'*;`, `%token NUMBER = [0-9]+;`, `%token NAME = [a-z] [a-z0-9]*;`],
+    words: literals("a ab 1 +") + named("NUMBER", ["0", "11"]) + named("NAME", ["b", "ab1"]),
+    gaps: ["_", "__"],
+    stray: 'λ',
+  },
+]
 
 // A line and a column in the grammar's text.
 pub type Place = (Int, Int)
 
 // A model puts `close` after a rule's items, to know which rules are open.
-pub type Symbol = letter(Text) | rule(Size) | group(Size) | close(Size)
+pub type Symbol = word(Word) | rule(Size) | group(Size) | close(Size)
 
 pub table Suffix | mark: Str {
   once           | ""
@@ -23,28 +74,45 @@ pub type Alternatives = List<List<Item>>
 pub data Rule { alternatives: Alternatives, start: Place, end: Place }
 
 pub data RandomGrammar {
+  vocabulary: Vocabulary,
   source: Text = "",
+  // The words that the grammar has: its named tokens, and the literals that a rule uses.
+  words: List<Word> = [],
   rules: List<Rule> = [],
   groups: List<Alternatives> = [],
 }
 
 pub fn RandomGrammar.new(seed: Int) -> RandomGrammar {
   var rng = random.new(seed)
-  var author = Author { rule_count: 1 + rng.below(3), rng }
+  vocabulary = vocabularies[rng.below(vocabularies.size)]
+  words = vocabulary.words.filter(word => word.token is :named(_))
+  var author = Author {
+    rule_count: 1 + rng.below(3),
+    rng,
+    grammar: RandomGrammar { vocabulary, words },
+  }
+
+  // The other definitions stand before, between and after the rules.
+  var pending = vocabulary.definitions.reversed()
   for rule in 0..author.rule_count {
+    if author.rng.below(2) == 0 and pending.pop() is some(definition) {
+      _ = author.write(definition)
+    }
+
     start = author.write("r{rule} =")
     alternatives = author.write_alternatives(depth: 0)
     end = author.write(";")
     author.grammar.rules.push(Rule { alternatives, start, end })
   }
 
+  for definition in reverse pending { _ = author.write(definition) }
   author.grammar
 }
 
 type Author {
   rule_count: Int,
   rng: random.Rng,
-  grammar: RandomGrammar = RandomGrammar {},
+  grammar: RandomGrammar,
   called: Int = 0,
   turn: Int = 0,
 }
@@ -93,9 +161,11 @@ fn Author.write_item(edit self, depth: Int) -> Item {
     return Item { symbol: :rule(rule), suffix, place: @write("r{rule}{suffix.mark}") }
   }
 
-  @turn += if @rng.below(4) == 0 { @rng.below(letters.size) } else { 1 }
-  letter = letters[@turn % letters.size]
-  Item { symbol: :letter(letter), suffix, place: @write("'{letter}'{suffix.mark}") }
+  count = @grammar.vocabulary.words.size
+  @turn += if @turn == 0 or @rng.below(4) == 0 { @rng.below(count) } else { 1 }
+  word = @grammar.vocabulary.words[@turn % count]
+  @grammar.words.push_unique(word)
+  Item { symbol: :word(word), suffix, place: @write("{word.token}{suffix.mark}") }
 }
 
 fn Author.write_group(edit self, depth: Int, suffix: Suffix) -> Item {
@@ -107,4 +177,12 @@ fn Author.write_group(edit self, depth: Int, suffix: Suffix) -> Item {
   if suffix == :once and alternatives is [[only]] { return only }
   @grammar.groups.push(alternatives)
   Item { symbol: :group(@grammar.groups.size - 1), suffix, place }
+}
+
+// Returns one of a word's spellings.
+pub fn Word.spell(self, edit rng: random.Rng) -> Text { @spellings[rng.below(@spellings.size)] }
+
+// Returns something that may stand between two tokens.
+pub fn RandomGrammar.gap(self, edit rng: random.Rng) -> Text {
+  @vocabulary.gaps[rng.below(@vocabulary.gaps.size)]
 }
