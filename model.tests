@@ -4,7 +4,7 @@ import random
 import ./examples { ExampleWriter }
 import ./machine { Machine }
 import ./problems { GrammarError }
-import ./random_grammar { Item, Place, RandomGrammar, Word }
+import ./random_grammar { Alternatives, Item, Place, RandomGrammar, Symbol, Word }
 import ./tokens { Token }
 
 const end_mark = Word { token: :end, spellings: [""] }
@@ -46,8 +46,21 @@ fn Model.openings(self, items: [Item]) -> List<List<Item>>? {
   done
 }
 
-fn Model.can_be_empty(self, item: Item) -> Bool {
-  (@openings([item]) else panic("the grammar was explored")).any(form => form.is_empty())
+// Returns whether an item matches any input, or without words, the empty input. If it does, then it
+// has a match in which no rule is inside itself.
+fn Model.can_match(self, item: Item, allows_words: Bool, open: List<Symbol> = []) -> Bool {
+  if item.suffix is :optional | :any_number { return true }
+  alternatives = @rewrites(Item { symbol: item.symbol }) else return allows_words
+  not open.has(item.symbol)
+    and alternatives.any(
+      items => items.all(inner => @can_match(inner, allows_words, open + [item.symbol]))
+    )
+}
+
+fn Model.can_be_empty(self, item: Item) -> Bool { @can_match(item, allows_words: false) }
+
+fn Model.can_finish(self, rule: Size) -> Bool {
+  @can_match(Item { symbol: :rule(rule) }, allows_words: true)
 }
 
 // A valid beginning of an input, with the items that are left and the tokens that can come next.
@@ -110,15 +123,89 @@ fn Model.compare(self, machine: Machine, state: State, edit rng: random.Rng) -> 
   state.rest[stuck].place
 }
 
+// Returns the rules that the alternatives call, with or without a suffix.
+fn Model.calls(self, alternatives: Alternatives) -> List<Size> {
+  alternatives.flat_map(items => items.flat_map(item => @calls_of(item)))
+}
+
+fn Model.calls_of(self, item: Item) -> List<Size> {
+  match item.symbol {
+    :rule(rule) => [rule]
+    :group(group) => @calls(@grammar.groups[group])
+    :word(_) | :close(_) => []
+  }
+}
+
+fn Model.is_used(self, rule: Size) -> Bool {
+  var used: List<Size> = [0]
+  for _ in @grammar.rules {
+    used.append(used.flat_map(caller => @calls(@grammar.rules[caller].alternatives)))
+  }
+
+  used.has(rule)
+}
+
+// Returns whether a rule can come first in a symbol, past items that may match nothing.
+fn Model.begins_with(self, symbol: Symbol, rule: Size, open: List<Symbol> = []) -> Bool {
+  if open.has(symbol) { return false }
+  for items in @rewrites(Item { symbol }) else [] {
+    for item in items {
+      if item.symbol == :rule(rule) or @begins_with(item.symbol, rule, open + [symbol]) {
+        return true
+      }
+
+      if not @can_be_empty(item) { break }
+    }
+  }
+
+  false
+}
+
+// Expects that a refusal's reason is true of the grammar, and returns its kind.
+fn Model.confirm(self, error: GrammarError) -> Text {
+  match error.problem {
+    :unused_rule(name) => {
+      expect not @is_used(number_of(name))
+      expect (error.line, error.column) == @grammar.rules[number_of(name)].start
+      "unused"
+    }
+    :endless_rule(name) => {
+      expect not @can_finish(number_of(name))
+      expect (error.line, error.column) == @grammar.rules[number_of(name)].start
+      "endless"
+    }
+    :left_recursion(names) => {
+      expect @explore(2000) is none and names.size > 1 and names.first() == names.last()
+      for at in 1..names.size {
+        expect @begins_with(:rule(number_of(names[at - 1])), number_of(names[at]))
+      }
+
+      "left-recursive"
+    }
+    :conflict(_, _) | :ambiguous_empty(_) => {
+      expect @explore(2000) is none
+      "undecided"
+    }
+    else => panic("a well-formed grammar was refused: {error}")
+  }
+}
+
+fn number_of(name: Str) -> Size {
+  name.trim_prefix("r").to_int() else panic("{name} isn't a rule")
+}
+
 test "random grammars are refused, and fail, just as the model says" {
-  var accepted = 0, with_groups = 0, refused = 0
+  set_time_limit(120s)
+  var tally = Map<Text, Int>()
   for seed in 0..6000 {
     model = Model(seed)
     machine = Machine(model.grammar.source) catch error {
-      if error.problem is :unused_rule(_) | :endless_rule(_) { continue }
-      expect model.explore(2000) is none
-      refused += 1
+      tally.increment(model.confirm(error))
       continue
+    }
+
+    for rule in 0..model.grammar.rules.size {
+      expect model.is_used(rule) and model.can_finish(rule)
     }
 
     states = model.explore(150) else panic("an undecided grammar was accepted")
@@ -126,11 +213,13 @@ test "random grammars are refused, and fail, just as the model says" {
     for state in states { places.add(model.compare(machine, state, edit rng)) }
     expect places.keys().sorted()
       == machine.points.values().map(point => (point.line, point.column))
-    accepted += 1
-    if not model.grammar.groups.is_empty() { with_groups += 1 }
+    tally.increment(
+      if model.grammar.groups.is_empty() { "accepted" } else { "accepted, with groups" }
+    )
   }
 
-  expect accepted > 1000 and with_groups > 250 and refused > 500
+  // The grammars still have every outcome, and often.
+  expect tally.size == 6 and tally.all((_, count) => count > 250)
 }
 
 test "every failure point of a random grammar gets an example" {
