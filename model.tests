@@ -4,7 +4,8 @@ import random
 import ./examples { ExampleWriter }
 import ./machine { Machine }
 import ./problems { GrammarError }
-import ./random_grammar { Alternatives, Item, Place, RandomGrammar, Symbol, Word }
+import ./random_grammar { Alternatives, Item, Place, RandomGrammar, Symbol, Word, place_after }
+import ./syntax_errors { Parser, Sample }
 import ./tokens { Token }
 
 const end_mark = Word { token: :end, spellings: [""] }
@@ -91,15 +92,18 @@ fn Model.explore(self, limit: Int) -> List<State>? {
   states
 }
 
-// Tries every wrong continuation of a state, and returns the place of the point where they fail.
-fn Model.compare(self, machine: Machine, state: State, edit rng: random.Rng) -> Place {
+// A wrong input, with the place where the model is stuck, and the rest of its situation in words.
+data Mistake { text: Text, start: Size, place: Place, details: Text }
+
+// Tries every continuation of a state, and returns the wrong ones.
+fn Model.compare(self, machine: Machine, state: State, edit rng: random.Rng) -> List<Mistake> {
   stuck = state.rest.find_where(item => not @can_be_empty(item)) else panic("the end is required")
   open_rules = state.rest[stuck..].reversed().filter_map(item => match item.symbol {
     :close(rule) => some("r{rule}")
     else => none
   })
 
-  var prefix = @grammar.gap(edit rng)
+  var prefix = @grammar.gap(edit rng), mistakes = List<Mistake>()
   for word in state.prefix { prefix.add(word.spell(edit rng) + @grammar.gap(edit rng)) }
 
   stray = @grammar.vocabulary.stray
@@ -118,9 +122,21 @@ fn Model.compare(self, machine: Machine, state: State, edit rng: random.Rng) -> 
     expect found.situation.expected.size == state.next.size
     expect (found.situation.point.line, found.situation.point.column) == state.rest[stuck].place
     expect found.situation.open_rules == open_rules
+
+    details = "{open_rules} {state.next.map(token => "{token}").sorted()} {word.token}"
+    mistakes.push(Mistake { text, start: prefix.size, place: state.rest[stuck].place, details })
   }
 
-  state.rest[stuck].place
+  mistakes
+}
+
+fn Model.mistakes(self, machine: Machine, edit rng: random.Rng) -> List<Mistake> {
+  var mistakes = List<Mistake>()
+  for state in @explore(150) else panic("an undecided grammar was accepted") {
+    mistakes.append(@compare(machine, state, edit rng))
+  }
+
+  mistakes
 }
 
 // Returns the rules that the alternatives call, with or without a suffix.
@@ -208,9 +224,8 @@ test "random grammars are refused, and fail, just as the model says" {
       expect model.is_used(rule) and model.can_finish(rule)
     }
 
-    states = model.explore(150) else panic("an undecided grammar was accepted")
-    var rng = random.new(seed), places = Set<Place>()
-    for state in states { places.add(model.compare(machine, state, edit rng)) }
+    var rng = random.new(seed)
+    places = Set.of(model.mistakes(machine, edit rng).map(mistake => mistake.place))
     expect places.keys().sorted()
       == machine.points.values().map(point => (point.line, point.column))
     tally.increment(
@@ -230,4 +245,47 @@ test "every failure point of a random grammar gets an example" {
       expect machine.failure(try writer.failing_at(point))?.situation.point == point
     }
   }
+}
+
+// This goes through the public calls alone, and the model says which failures are alike.
+test "on random grammars, a message stays at the place where it was taught" {
+  set_time_limit(120s)
+  var conflicts = 0, lent = 0, unexplained = 0
+  for seed in 0..2000 {
+    model = Model(seed)
+    var parser = Parser(model.grammar.source) catch _ { continue }
+    var rng = random.new(seed), taught = Map<(Place, Text), Text>()
+    mistakes = model.mistakes(Machine(model.grammar.source), edit rng)
+    for _ in 0..8 {
+      mistake = mistakes[rng.below(mistakes.size)]
+      sample = Sample { input: mistake.text, message: "{mistake.place}: {rng.below(3)}" }
+      if taught.get_or_insert((mistake.place, mistake.details), sample.message) == sample.message {
+        parser.add(sample)
+      } else {
+        expect parser.add(sample) fails :conflict(_)
+        conflicts += 1
+      }
+    }
+
+    covered = Set.of(taught.keys().map(((place, _)) => place))
+    for mistake in mistakes {
+      error = try parser.check(mistake.text)
+      expect parser.parse(mistake.text) fails error
+      expect (error.line, error.column) == place_after(mistake.text[..mistake.start])
+      if taught.get((mistake.place, mistake.details)) is some(message) {
+        expect error.message == message
+      } else if covered.has(mistake.place) {
+        expect error.message.starts_with("{mistake.place}: ")
+        lent += 1
+      } else {
+        expect error.sample is none and error.message == "{error.situation}"
+        unexplained += 1
+      }
+    }
+
+    gaps = Set.of(mistakes.map(mistake => mistake.place)).difference(covered).keys().sorted()
+    expect parser.audit().map(gap => (gap.point.line, gap.point.column)) == gaps
+  }
+
+  expect conflicts > 100 and lent > 1000 and unexplained > 1000
 }
