@@ -32,6 +32,10 @@ test "a name isn't spelled as a keyword" {
   expect examples_of("r = 'a' N 'a'; %token N = [a-z];") == ["", "a", "a b", "a b a a"]
 }
 
+test "a token whose class begins among the surrogates is spelled with what follows them" {
+  expect examples_of(`r = A 'x'; %token A = [^\u{0}-\u{d7ff}];`)[1] == "\u{e000}"
+}
+
 test "tokens aren't spaced out if the grammar doesn't skip spaces" {
   expect examples_of("r = N '-' N; %token N = [0-9]+; %skip = ;") == ["", "0", "0-", "0-0-"]
 }

@@ -44,3 +44,10 @@ test "a token that could never be found is refused" {
     ..,
   }
 }
+
+test "a token can't be found by way of the surrogates, which no text holds" {
+  every_character = `\u{0}-\u{d7ff}\u{e000}-\u{10ffff}`
+  hidden = "2:1 the token B matches nothing that an earlier or quoted one doesn't"
+  expect complaint("r = B;\n%token B = [^{every_character}];") == hidden
+  expect complaint("r = A B; %token A = [{every_character}];\n%token B = [^];") == hidden
+}

@@ -7,6 +7,9 @@ const start_state = 1
 // How many bytes apart a search leaves its footprints.
 const footprint_spacing = 64
 
+// No text holds these code points, so they have a band of their own, which leads nowhere.
+const surrogates = Range { low: 0xd800, high: 0xdfff }
+
 // Examples use the earliest of these that will do.
 const readable_characters = "abcdefghijklmnopqrstuvwxyz0123456789ABCDEFGHIJKLMNOPQRSTUVWXYZ_?@$ "
 
@@ -111,7 +114,7 @@ fn Lexer.next_state(self, state: u32, band: Size) -> u32 {
 type Alphabet { starts: List<Int>, ascii_bands: List<Size> }
 
 fn Alphabet.new(automaton: Automaton) -> Alphabet {
-  var edges = Set.of([0])
+  var edges = Set.of([0, surrogates.low, surrogates.high + 1])
   for node in automaton.nodes {
     for range in node.ranges { edges.extend([range.low, range.high + 1]) }
   }
@@ -212,5 +215,6 @@ fn Automaton.targets_by_band(self, nodes: [Size], alphabet: Alphabet) -> List<Li
     }
   }
 
+  targets[band_of(alphabet.starts, surrogates.low)].clear()
   targets
 }
