@@ -44,6 +44,8 @@ type Pattern =
   | a
   | b
   | not_a
+  | word
+  | span
   | both(Pattern, Pattern)
   | either(Pattern, Pattern)
   | optional(Pattern)
@@ -55,6 +57,8 @@ fn written(pattern: Pattern) -> Text {
     :a => "'a'"
     :b => "[b]"
     :not_a => "[^a]"
+    :word => "'aé'"
+    :span => "[c-é]"
     :both(first, second) => "({written(first)} {written(second)})"
     :either(first, second) => "({written(first)} | {written(second)})"
     :optional(inner) => "{written(inner)}?"
@@ -66,9 +70,11 @@ fn written(pattern: Pattern) -> Text {
 // The model: every offset at which the pattern can end, if it begins at one of `starts`.
 fn ends(pattern: Pattern, text: Str, starts: Set<Int>) -> Set<Int> {
   match pattern {
-    :a => after(text, starts, "a")
-    :b => after(text, starts, "b")
-    :not_a => after(text, starts, "bc")
+    :a => after(text, starts, ["a"])
+    :b => after(text, starts, ["b"])
+    :not_a => after(text, starts, ["b", "c", "é", "😀"])
+    :word => after(text, starts, ["aé"])
+    :span => after(text, starts, ["c", "é"])
     :both(first, second) => ends(second, text, ends(first, text, starts))
     :either(first, second) => ends(first, text, starts).union(ends(second, text, starts))
     :optional(inner) => starts.union(ends(inner, text, starts))
@@ -77,8 +83,14 @@ fn ends(pattern: Pattern, text: Str, starts: Set<Int>) -> Set<Int> {
   }
 }
 
-fn after(text: Str, starts: Set<Int>, letters: Str) -> Set<Int> {
-  Set.of(starts.filter(at => at < text.size and letters.bytes.has(text[at])).map(at => at + 1))
+fn after(text: Str, starts: Set<Int>, choices: [Str]) -> Set<Int> {
+  Set.of(
+    starts.filter_map(
+      at => choices
+        .first_where(choice => text[at..].starts_with(choice))
+        .map(choice => at + choice.size)
+    )
+  )
 }
 
 fn ends_of_several(pattern: Pattern, text: Str, starts: Set<Int>) -> Set<Int> {
@@ -91,11 +103,17 @@ fn ends_of_several(pattern: Pattern, text: Str, starts: Set<Int>) -> Set<Int> {
   all
 }
 
-type Letter = a | b | c
+table Letter | spelling: Str {
+  a          | "a"
+  b          | "b"
+  c          | "c"
+  accented   | "é"
+  emoji      | "😀"
+}
 
 test "the lexer agrees with a plain matcher" (first: Pattern, second: Pattern, word: List<Letter>) {
   // It's repeated so that searches leave footprints.
-  text = word.first_items(7).map(letter => letter.name).join("").repeat(20)
+  text = word.first_items(7).map(letter => letter.spelling).join("").repeat(20)
   var expected = List<Text>(), offset = 0
   loop {
     longest =
@@ -107,4 +125,32 @@ test "the lexer agrees with a plain matcher" (first: Pattern, second: Pattern, w
   }
 
   expect matches([written(first), written(second)], text) == expected
+}
+
+fn matches_whole(pattern: Pattern, text: Str) -> Bool {
+  ends(pattern, text, Set.of([0])).has(text.size)
+}
+
+// These answers decide whether a grammar is refused for an empty or a hidden token.
+test "the lexer knows which patterns can win" (first: Pattern, second: Pattern) {
+  lexer = lexer_for([written(first), written(second)])
+  expect lexer.empty_pattern() == [first, second].find_where(pattern => matches_whole(pattern, ""))
+  if lexer.empty_pattern() is not none { return }
+
+  // A pattern that's said to win has a text that shows it.
+  spellings = lexer.spellings()
+  for pattern in 0..2 { expect lexer.can_find(pattern) == spellings.has(pattern) }
+  for pattern, spelling in spellings {
+    expect matches([written(first), written(second)], spelling) == ["{pattern}:{spelling}"]
+  }
+
+  // No short text is won by a pattern that's said not to.
+  var texts: List<Text> = [""]
+  for _ in 0..3 {
+    texts = texts.flat_map(text => Letter.all.map(letter => text + letter.spelling))
+    for text in texts {
+      winner = [first, second].find_where(pattern => matches_whole(pattern, text)) else continue
+      expect lexer.can_find(winner)
+    }
+  }
 }
