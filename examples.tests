@@ -55,3 +55,9 @@ test "an example that would be astronomically long is left out" {
   examples = examples_of("{doubling} r100 = 'x';")
   expect examples[1] == "(none)" and examples.last() == "x"
 }
+
+test "an example may have 10,000 tokens, and no more" {
+  tens = List.filled_by(4, level => "r{level} = {"r{level + 1} ".repeat(10)};").join("\n")
+  examples = examples_of("top = r0 'y' 'z'; {tens} r4 = 'x';")
+  expect examples[1].count("x") == 10_000 and examples[2] == "(none)"
+}

@@ -34,6 +34,8 @@ test "rules and patterns keep to their own notation" {
 
 test "a token that could never be found is refused" {
   expect complaint("a = N;\n%token N = [0-9]*;") == "2:1 the token N matches the empty text"
+  expect complaint("a = 'x' M; %token M = 'm';\n%token N = 'n'?;")
+    == "2:1 the token N matches the empty text"
   expect Grammar("a = IF; %token NAME = [a-z]+; %token IF = 'if';") fails GrammarError {
     problem: :hidden_token("IF"),
     ..,

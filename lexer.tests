@@ -28,6 +28,11 @@ test "classes hold whole characters" {
   expect matches(["[α-ω]+", "[^a]"], "λόγ😀a") == ["0:λ", "1:ό", "0:γ", "1:😀"]
 }
 
+test "the last code point can be told from the one before it" {
+  expect matches([`[^\u{0}-\u{10fffe}]`, "[^]"], "\u{10fffe}\u{10ffff}")
+    == ["1:\u{10fffe}", "0:\u{10ffff}"]
+}
+
 test "an empty match is never returned, but can be asked about" {
   expect matches(["'a'*"], "b").is_empty()
   expect lexer_for(["'a'+", "'b'*"]).empty_pattern() == 1
@@ -38,6 +43,9 @@ test "many unclosed comments don't each cost a search to the end" {
   text = "<é".repeat(100_000)
   expect matches(["[^]", "'<' [^>]* '>'"], text).size == 200_000
   expect matches(["[^]", "'<' [^>]* '>'"], "{text}>").size == 1
+
+  // Here every place for a footprint is inside a character.
+  expect matches(["[^]", "'<' [^>]* '>'"], "a" + "<€".repeat(100_000)).size == 200_001
 }
 
 type Pattern =

@@ -28,6 +28,7 @@ test "suffixes are written out" {
 
 test "quoted text may have escapes" {
   expect shapes(`r = "é\n\"\\\u{1F600}";`) == [:literal("é\n\"\\😀")]
+  expect shapes(`r = '\r\t\'\[\]\-\^';`) == [:literal("\r\t'[]-^")]
   expect shapes(`r = '"';`) == [:literal("\"")]
 }
 
@@ -53,7 +54,13 @@ test "a mistake in the notation is reported where it is" {
   expect complaint(each("r = 'a;\n';", "r = [a")) == "1:5 this isn't closed on its line"
   expect complaint("r = [z-a];") == "1:6 this range runs backward"
   expect complaint(
-    each(`r = '\d';`, `r = '\u{d800}';`, `r = '\u{fffffffffffffffff}';`, `r = '\u1';`)
+    each(
+      `r = '\d';`,
+      `r = '\u{d800}';`,
+      `r = '\u{fffffffffffffffff}';`,
+      `r = '\u1';`,
+      `r = '\u{41';`,
+    )
   ) == "1:6 this isn't a valid escape"
 }
 

@@ -33,3 +33,4 @@ pub fn quoted(text: Str) -> Text {
 }
 
 expect quoted("é \"a\\\n\u{1b}") == `"é \"a\\\n\u{1b}"`
+expect quoted("\r\t") == `"\r\t"`

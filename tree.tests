@@ -9,6 +9,10 @@ test "a tree has a node for each rule and token" {
     == `(program (statement "print" (sum (term "1") "+" (term "f" (arguments "(" ")"))) ";"))`
 }
 
+test "a printed tree escapes its tokens" {
+  expect printed("r = ANY*; %token ANY = [^];", "\"\u{1b}") == `(r "\"" "\u{1b}")`
+}
+
 test "a rule that matches nothing has a node, unless it's optional and left out" {
   expect printed("r = e 'a' o? e; e = 'e' | ; o = 'o';", "a") == `(r (e) "a" (e))`
   expect printed(statements, " ") == "(program)"
