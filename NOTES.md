@@ -11,7 +11,7 @@ The spec is a short brief, so these were decided without the owner.
 ## Rules that must always hold
 1. Every sample that was accepted gets its own message back, whatever is added later.
 2. A sample that is valid input is refused, and so is one that fails just like an earlier sample but has another message. No other sample is refused, and a refusal changes nothing.
-3. A message is never borrowed from a different point in the grammar.
+3. A message is never borrowed from a different point in the grammar, and no two places in a grammar are the same point.
 4. A failure at a point that has samples gets the message of the closest one.
 5. The audit lists exactly the failure points that have no message.
 6. Valid input is never rejected, and wrong input is reported at the first token that can't belong, with just the tokens that could.
@@ -25,4 +25,5 @@ The spec is a short brief, so these were decided without the owner.
 - A rule that could have ended before the wrong token doesn't count as open, though the tokens that would have continued it count as expected.
 - A rule that's used in several places has one set of points, and the open rules tell its callers apart.
 - The audit works from the grammar's tokens, so it may list a point that no text reaches, as when two tokens always run together. Such a point has no example, and nor has one whose example would be over 10,000 tokens.
+- An example's tokens are kept apart by a space, nothing, a line break, a tab or the shortest text that the grammar skips, whichever works first. If none does, the point has no example, even if some text reaches it.
 - In a tree, a required rule that matched nothing has an empty node, which is placed at the next token.

@@ -45,7 +45,7 @@ A failure's *point* is the required item of the grammar that the parser is stuck
 Only samples that fail at the same point are considered. One with the very same situation wins. Otherwise the closest does, going by these in order:
 1. It found the same kind of token.
 2. It shares more open rules, counting from the innermost.
-3. Its expected tokens differ less.
+3. Its expected tokens differ less, counting each token that only one of the two expects.
 4. It has fewer other open rules.
 5. It was added earlier.
 
@@ -71,13 +71,22 @@ Checking takes time in proportion to the text, about 60 ms for 10 MB, and input 
 ## What's proved
 These hold for every grammar, list of samples and text, in calls that return:
 - Every accepted sample gets its own message back from `check`, whatever is added later.
-- `add` refuses a sample exactly when it parses, or fails identically to an earlier one with another message. A refusal changes nothing.
+- `add` refuses a sample exactly when it parses, or fails identically to an earlier one with another message. The refusal names that reason and those samples, and changes nothing. If its grammar is accepted, `Parser(…)` fails for just the same reasons.
 - An error has a sample's message exactly when an accepted sample fails at its point, and the message is from one that does.
-- It's the sample with the same situation if there is one, and otherwise no sample at that point is at a smaller distance.
-- The audit lists exactly those of `points()` that have no sample, so an error lacks a sample's message exactly when the audit lists its point.
+- It's the sample with the same situation if there is one, and otherwise the closest at that point by the five steps above. The claim states those steps apart from the code that ranks the samples.
+- The audit lists exactly those of `points()` that have no sample, in the same order, so an error lacks a sample's message exactly when the audit lists its point.
+- When `parse` fails, it's with the error that `check` returns. No node of a tree ends before it starts.
 
-The proofs take the parser's own answers as given. These are only tested:
-- Which grammars are accepted, which texts are valid, each failure's situation and the list of points are compared with an independent model on thousands of random grammars. The lexer is compared with a plain matcher.
-- That the distance follows the order above, the trees, and the error that `parse` fails with are tested by example.
+The proofs take the parser's own answers as given: which texts are valid, and where and in what situation the others fail. They don't show that a call ends, or that it never panics.
 
-Two things are checked at run time: that a failure is at one of `points()`, and that an audit's example does fail at its point.
+These are checked at run time, and a proof shows that the check can't be skipped:
+- No two places in a grammar are the same point, and the points are in the order of its text. That's checked whenever a grammar is read.
+- A failure is at one of `points()`.
+- An audit's example does fail at its point.
+
+These are only tested:
+- An independent model is compared with the package on 6,000 random grammars, which have groups, named tokens and `%skip`, and of which over 1,000 are accepted. It covers which grammars are refused, the rules named as unused, endless or left-recursive, which texts are valid, each failure's offsets and situation, and each point's line and column. Every point of those grammars also has to get an example.
+- Some of them are given samples, to see that each message stays at the place where the model says it was taught, that errors have the right line and column, and that `parse` rejects wrong input.
+- Trees are compared with random derivations from those grammars.
+- The lexer, and its finding of empty and hidden tokens, are compared with a plain matcher.
+- Examples cover mistakes in the notation, the token and the place that a conflict names, the order of expected tokens, the wording of messages and excerpts, and that `Parser(…)` adds its samples in the order given.
