@@ -72,8 +72,8 @@ Checking takes time in proportion to the text, about 60 ms for 10 MB, and input 
 These hold for every grammar, list of samples and text, in calls that return:
 - Every accepted sample gets its own message back from `check`, whatever is added later.
 - `add` refuses a sample exactly when it parses, or fails identically to an earlier one with another message. The refusal names that reason and those samples, and changes nothing. If its grammar is accepted, `Parser(…)` fails for just the same reasons.
-- An error has a sample's message exactly when an accepted sample fails at its point, and the message is from one that does.
-- It's the sample with the same situation if there is one, and otherwise the closest at that point by the five steps above. The claim states those steps apart from the code that ranks the samples.
+- An error has a sample's message exactly when an accepted sample fails at its point, and the message is from one that does. Any other error's message is just the description of its situation.
+- The sample that's used is the one with the same situation if there is one, and otherwise the closest at that point by the five steps above. The claim states those steps apart from the code that ranks the samples.
 - The audit lists exactly those of `points()` that have no sample, in the same order, so an error lacks a sample's message exactly when the audit lists its point.
 - When `parse` fails, it's with the error that `check` returns. No node of a tree ends before it starts.
 

@@ -167,6 +167,9 @@ pub fn Parser.check(self, text: Str) -> SyntaxError? {
       and @machine.failure(sample.input)?.situation.point == error.situation.point
   }
 
+  // Without one, the message only describes the situation, and so is no other point's.
+  claim if result is some(error) and error.sample is none { error.message == "{error.situation}" }
+
   // No sample at that point is closer.
   claim if result is some(error) and error.sample is some(sample) {
     @machine.failure(sample.input) is some(chosen)
