@@ -55,6 +55,13 @@ test "a character that begins no token is found as itself" {
   expect "{stuck("a\u{1b}", "r = 'a' 'b';")}" == `expected "b", but found the character "\u{1b}"`
 }
 
+test "a character that can't be seen, or looks like another, is given its code point" {
+  expect "{stuck("\u{feff}a", "r = 'a';")}"
+    == "expected \"a\", but found the character \"\u{feff}\" (U+FEFF)"
+  expect "{stuck("a\u{37e}", "r = 'a' ';';")}"
+    == "expected \";\", but found the character \"\u{37e}\" (U+037E)"
+}
+
 test "an earlier mistake is reported before a later stray character" {
   expect stuck("let let $").found == :literal("let")
 }
