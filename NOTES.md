@@ -21,7 +21,7 @@ The spec is a short brief, so these were decided without the owner.
 - Only the first error in a text is reported.
 - A sample that fails like an earlier one and has the same message is accepted, and errors go on naming the earlier one.
 - A message is used just as it was given, even if it's empty.
-- Each character at which no token begins is its own kind of token, so `$` and `@` can have different messages. An unclosed string is found as its opening quote.
+- Each character at which no token begins is its own kind of token, so `$` and `@` can have different messages. An unclosed string is found as its opening quote. If such a character isn't ASCII, the default message gives its code point too, as in `the character "é" (U+00E9)`.
 - A rule that could have ended before the wrong token doesn't count as open, though the tokens that would have continued it count as expected.
 - A rule that's used in several places has one set of points, and the open rules tell its callers apart.
 - The audit works from the grammar's tokens, so it may list a point that no text reaches, as when two tokens always run together. Such a point has no example, and nor has one whose example would be over 10,000 tokens.

@@ -89,4 +89,5 @@ These are only tested:
 - Some of them are given samples, to see that each message stays at the place where the model says it was taught, that errors have the right line and column, and that `parse` rejects wrong input.
 - Trees are compared with random derivations from those grammars.
 - The lexer, and its finding of empty and hidden tokens, are compared with a plain matcher.
+- Every stray character is checked to have a description of its own in ASCII.
 - Examples cover mistakes in the notation, the token and the place that a conflict names, the order of expected tokens, the wording of messages and excerpts, and that `Parser(…)` adds its samples in the order given.

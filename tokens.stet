@@ -9,10 +9,17 @@ Token is Shown {
     match self {
       :literal(spelling) => quoted(spelling)
       :named(name) => name
-      :stray(character) => "the character {quoted("{character}")}"
+      :stray(character) => "the character {identified(character)}"
       :end => "the end of the input"
     }
   }
+}
+
+// Beyond ASCII, a character may be invisible or look just like the one that was expected.
+fn identified(character: Char) -> Text {
+  shown = quoted("{character}")
+  if Int(character) < 128 { return shown }
+  "{shown} (U+{Int(character).hex(4).upper_ascii()})"
 }
 
 // Writes text as a grammar would. That also keeps control characters away from a terminal.
