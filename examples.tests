@@ -56,6 +56,12 @@ test "an example that would be astronomically long is left out" {
   expect examples[1] == "(none)" and examples.last() == "x"
 }
 
+test "a point that a short input reaches has an example, however long the other ways to it are" {
+  doubling = List.filled_by(20, level => "r{level} = r{level + 1} r{level + 1};").join("\n")
+  examples = examples_of("top = r0 pair | 'k' (pair)?; {doubling} r20 = 'x'; pair = 'a' 'b';")
+  expect examples.last() == "k a"
+}
+
 test "an example may have 10,000 tokens, and no more" {
   tens = List.filled_by(4, level => "r{level} = {"r{level + 1} ".repeat(10)};").join("\n")
   examples = examples_of("top = r0 'y' 'z'; {tens} r4 = 'x';")
