@@ -92,12 +92,17 @@ fn Model.explore(self, limit: Int) -> List<State>? {
   states
 }
 
+// Returns the position of the first required item of those that are left.
+fn Model.stuck_at(self, state: State) -> Size {
+  state.rest.find_where(item => not @can_be_empty(item)) else panic("the end is required")
+}
+
 // A wrong input, with the place where the model is stuck, and the rest of its situation in words.
 data Mistake { text: Text, start: Size, place: Place, details: Text }
 
 // Tries every continuation of a state, and returns the wrong ones.
 fn Model.compare(self, machine: Machine, state: State, edit rng: random.Rng) -> List<Mistake> {
-  stuck = state.rest.find_where(item => not @can_be_empty(item)) else panic("the end is required")
+  stuck = @stuck_at(state)
   open_rules = state.rest[stuck..].reversed().filter_map(item => match item.symbol {
     :close(rule) => some("r{rule}")
     else => none
@@ -237,12 +242,27 @@ test "random grammars are refused, and fail, just as the model says" {
   expect tally.size == 6 and tally.all((_, count) => count > 250)
 }
 
-test "every failure point of a random grammar gets an example" {
+test "every failure point of a random grammar gets an example, with the fewest tokens before it" {
+  set_time_limit(120s)
   for seed in 0..6000 {
-    machine = Machine(RandomGrammar(seed).source) catch _ { continue }
+    model = Model(seed)
+    machine = Machine(model.grammar.source) catch _ { continue }
+
+    // The model's states come in order of length.
+    var fewest = Map<Place, Int>()
+    for state in try model.explore(150) {
+      _ = fewest.get_or_insert(state.rest[model.stuck_at(state)].place, state.prefix.size)
+    }
+
     writer = ExampleWriter(machine)
     for _, point in machine.points {
-      expect machine.failure(try writer.failing_at(point))?.situation.point == point
+      var consumed = 0
+      failure = machine.run(try writer.failing_at(point), event => {
+        if event is :consumed(_) { consumed += 1 }
+      })
+
+      expect failure?.situation.point == point
+      expect consumed == fewest[(point.line, point.column)]
     }
   }
 }
