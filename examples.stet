@@ -15,7 +15,7 @@ pub type ExampleWriter {
   spellings: Map<Size, Text>,
   // For each node, the fewest tokens that it can match, or `too_long`.
   shortest: List<Size>,
-  // For each node but the root, the one around it on a shortest way down from the root.
+  // For each node but the root, the one around it on the way down that takes the fewest tokens.
   parents: Map<Size, Size>,
 }
 
@@ -24,12 +24,13 @@ pub fn ExampleWriter.new(machine: Machine) -> ExampleWriter {
 
   var nodes = Map<Point, Size>()
   for node, point in machine.points { nodes[point] = node }
+  shortest = shortest_lengths(machine.grammar)
   ExampleWriter {
     machine,
     nodes,
     spellings: machine.grammar.lexer.spellings(),
-    shortest: shortest_lengths(machine.grammar),
-    parents: find_parents(machine.grammar),
+    parents: find_parents(machine.grammar, shortest),
+    shortest,
   }
 }
 
@@ -89,15 +90,18 @@ fn ExampleWriter.earlier_siblings(self, node: Size) -> [Size] {
   items[..items.find(node) else panic("a node is inside its parent")]
 }
 
-// Given nodes that can all be empty, returns one inside them that has to consume a token.
+// Given nodes that can all be empty, returns the shortest one inside them that can't.
 fn ExampleWriter.required_part(self, nodes: [Size]) -> Size {
-  var candidates = copy nodes
-  loop {
-    node = candidates.first_where(each => not @machine.lookahead.first[each].is_empty())
-      else panic("something can be consumed before a failure point")
-    if @shortest[node] > 0 { return node }
-    candidates = @machine.grammar.inside(node)
+  var seen = Set.of(nodes), pending = copy nodes, required = List<Size>()
+  while pending.pop() is some(node) {
+    for inner in @machine.grammar.inside(node) {
+      if not seen.add(inner) { continue }
+      if @shortest[inner] == 0 { pending.push(inner) } else { required.push(inner) }
+    }
   }
+
+  required.min_by(node => @shortest[node])
+    else panic("something can be consumed before a failure point")
 }
 
 // Returns the words of a shortest match of the nodes, or none if there are too many.
@@ -136,16 +140,23 @@ fn shortest_lengths(grammar: Grammar) -> List<Size> {
   shortest
 }
 
-fn find_parents(grammar: Grammar) -> Map<Size, Size> {
-  var parents = Map<Size, Size>(), queue = Deque<Size>()
-  queue.push_back(grammar.root_node())
-  while queue.pop_front() is some(node) {
+fn find_parents(grammar: Grammar, shortest: [Size]) -> Map<Size, Size> {
+  var parents = Map<Size, Size>()
+  var tokens_before = Map<Size, Int>.of_pairs([(grammar.root_node(), 0)])
+  grammar.settle_inward(node => {
+    var count = tokens_before[node], has_shrunk = false
     for inner in grammar.inside(node) {
-      if parents.has(inner) { continue }
-      parents[inner] = node
-      queue.push_back(inner)
+      if count < (tokens_before.get(inner) else Int.max_value()) {
+        tokens_before[inner] = count
+        parents[inner] = node
+        has_shrunk = true
+      }
+
+      if grammar.nodes[node].shape is :sequence(_) { count += shortest[inner] }
     }
-  }
+
+    has_shrunk
+  })
 
   parents
 }

@@ -16,11 +16,11 @@ test "examples are short, and spell out named tokens" {
     "print",
     "print 0",
     "do",
-    "let a = 0 +",
-    "let a = (",
-    "let a = ( 0",
-    "let a = a ( 0 ,",
-    "let a = a (",
+    "print 0 +",
+    "print (",
+    "print ( 0",
+    "print a ( 0 ,",
+    "print a (",
   ]
 }
 
