@@ -45,6 +45,12 @@ test "tokens are kept apart by what the grammar skips, even if it isn't whitespa
     == ["", "0", "0_0", "0_0_x_x"]
 }
 
+test "tokens that need different separators each get their own" {
+  // The names would run together without a space, and a space would turn the "\n" into an INDENT.
+  source = `r = 'def' N '\n' 'end' '.'; %token N = [a-z]+; %token INDENT = '\n' ' '+; %skip = ' ';`
+  expect examples_of(source)[4] == "def a \nend"
+}
+
 test "a point that no text reaches has no example" {
   expect examples_of("r = N N 'x'; %token N = [0-9]+; %skip = ;") == ["", "0", "(none)", "(none)"]
   expect examples_of("r = ANY*; %token ANY = [^];") == ["(none)"]
