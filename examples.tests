@@ -73,3 +73,35 @@ test "an example may have 10,000 tokens, and no more" {
   examples = examples_of("top = r0 'y' 'z'; {tens} r4 = 'x';")
   expect examples[1].count("x") == 10_000 and examples[2] == "(none)"
 }
+
+// These run together in twos and threes, and some swallow a space or a tab.
+const clingy_tokens = `%token NAME = [a-z]+; %token NUMBER = [0-9]+ ('.' [0-9]+)?;`
+  + `%token DOT = '.'; %token ELLIPSIS = '...'; %token NOTE = '#' [^\n]*;`
+  + `%token NEWLINE = '\n'; %token INDENT = '\n' [ \t]+;`
+
+test "a point has an example if any short text reaches it" {
+  set_time_limit(120s)
+  definitions = "{clingy_tokens} %skip = {each("' '", `[ \t]+`, `'\n'+ | ' '`, "'_'")};"
+  reader = Machine("r = (NAME | NUMBER | DOT | ELLIPSIS | NOTE | NEWLINE | INDENT)*; {definitions}")
+  var texts: List<Text> = [""], seen = Set<Text>()
+  for _ in 0..5 {
+    texts = texts.flat_map(text => "a1.#\n _".char_list().map(character => "{text}{character}"))
+    for text in texts {
+      var tokens = ""
+      failure = reader.run(text, event => {
+        if event is :consumed(lexeme) { tokens.add("{reader.grammar.tokens[lexeme.kind]} ") }
+      })
+
+      if failure is not none or not seen.add(tokens) { continue }
+
+      // The text gets through these rules, to one more item or to the end.
+      for rule in ["r = {tokens} '!';", "r = {tokens};"] {
+        machine = Machine("{rule} {definitions}")
+        reached = machine.failure("{text}$") else continue
+        expect ExampleWriter(machine).failing_at(reached.situation.point) is not none
+      }
+    }
+  }
+
+  expect seen.size > 500
+}
