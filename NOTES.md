@@ -25,5 +25,5 @@ The spec is a short brief, so these were decided without the owner.
 - A rule that could have ended before the wrong token doesn't count as open, though the tokens that would have continued it count as expected.
 - A rule that's used in several places has one set of points, and the open rules tell its callers apart.
 - The audit works from the grammar's tokens, so it may list a point that no text reaches, as when two tokens always run together. Such a point has no example, and nor has one whose example would be over 10,000 tokens.
-- An example's tokens are kept apart by a space, nothing, a line break, a tab or the shortest text that the grammar skips, whichever works first. If none does, the point has no example, even if some text reaches it.
+- An example has the fewest tokens that reach its point, each in its shortest spelling, and one wrong token more if the point is the end of the input. They're kept apart by a space, nothing, a line break, a tab or a short text that the grammar skips: the first that works throughout, or else the first that works in each place. If that input doesn't fail at the point, there's no example, even if another text does.
 - In a tree, a required rule that matched nothing has an empty node, which is placed at the next token.

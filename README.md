@@ -88,6 +88,7 @@ These are only tested:
 - An independent model is compared with the package on 6,000 random grammars, which have groups, named tokens and `%skip`, and of which over 1,000 are accepted. It covers which grammars are refused, the rules named as unused, endless or left-recursive, which texts are valid, each failure's offsets and situation, and each point's line and column. Every point of those grammars also has to get an example, with as few tokens before the point as the model needs.
 - Some of them are given samples, to see that each message stays at the place where the model says it was taught, that errors have the right line and column, and that `parse` rejects wrong input.
 - Trees are compared with random derivations from those grammars.
+- With tokens that easily run together, a point has to get an example if a text of up to five characters leads to it.
 - The lexer, and its finding of empty and hidden tokens, are compared with a plain matcher.
 - Every stray character is checked to have a description of its own in ASCII.
 - Examples cover mistakes in the notation, the token and the place that a conflict names, the order of expected tokens, the wording of messages and excerpts, and that `Parser(…)` adds its samples in the order given.

@@ -1,5 +1,6 @@
 // Writes a short input that fails at a given point.
 import ./grammar { Grammar }
+import ./lexer { Footprints }
 import ./machine { Machine }
 import ./situation { Point }
 
@@ -13,6 +14,9 @@ pub type ExampleWriter {
   pub readonly machine: read Machine,
   nodes: Map<Point, Size>,
   spellings: Map<Size, Text>,
+  // What's put between tokens. Each is tried, since a grammar may skip any whitespace, nothing, or
+  // something else.
+  separators: List<Text>,
   // For each node, the fewest tokens that it can match, or `too_long`.
   shortest: List<Size>,
   // For each node but the root, the one around it on the way down that takes the fewest tokens.
@@ -25,10 +29,14 @@ pub fn ExampleWriter.new(machine: Machine) -> ExampleWriter {
   var nodes = Map<Point, Size>()
   for node, point in machine.points { nodes[point] = node }
   shortest = shortest_lengths(machine.grammar)
+
+  // The pattern in the place of the end of the input is the one for what's skipped.
+  skipped = machine.grammar.lexer.variants(machine.grammar.end_kind())
   ExampleWriter {
     machine,
     nodes,
     spellings: machine.grammar.lexer.spellings(),
+    separators: usual_separators + skipped,
     parents: find_parents(machine.grammar, shortest),
     shortest,
   }
@@ -44,21 +52,38 @@ pub fn ExampleWriter.failing_at(self, point: Point) -> Text? {
 
   // An input that just stops is wrong everywhere but at the end, which needs something extra.
   endings = if node == @machine.grammar.end_node() { @extras() } else { [List<Text>()] }
-  for separator in @separators() {
+  for separator in @separators {
     for ending in endings {
       text = (copy words + ending).join(separator)
       if @machine.failure(text)?.situation.point == point { return text }
     }
   }
 
+  // No one separator works throughout. Choosing each by itself is slower, and so comes last.
+  for ending in endings {
+    text = @join_apart(copy words + ending) else continue
+    if @machine.failure(text)?.situation.point == point { return text }
+  }
+
   none
 }
 
-// What's put between tokens. Each is tried, since a grammar may skip any whitespace, nothing, or
-// something else. What it skips is spelled in the place of the end of the input.
-fn ExampleWriter.separators(self) -> List<Text> {
-  skipped = @spellings.get(@machine.grammar.end_kind()) else return usual_separators
-  usual_separators + [skipped]
+// Follows each word with the first separator that keeps it apart. It works backward, because where
+// a token ends depends on all that comes after it.
+fn ExampleWriter.join_apart(self, words: [Text]) -> Text? {
+  var text = try words.last()
+  for word in reverse words[..words.size - 1] {
+    text = word + (try @separators.first_where(each => @keeps_apart(word, each, text))) + text
+  }
+
+  text
+}
+
+fn ExampleWriter.keeps_apart(self, word: Str, separator: Str, rest: Str) -> Bool {
+  text = "{word}{separator}{rest}"
+  var footprints = Footprints {}
+  @machine.lexeme_at(text, 0, edit footprints).end == word.size
+    and @machine.lexeme_at(text, word.size, edit footprints).start == text.size - rest.size
 }
 
 fn ExampleWriter.extras(self) -> List<List<Text>> {

@@ -86,24 +86,33 @@ pub fn Lexer.distinct_characters(self) -> List<Char> {
   candidates.filter(character => bands.add(band_of(@alphabet.starts, Int(character))))
 }
 
-// Returns a shortest text for each pattern that can be found, by a breadth-first search. Like a
-// match, it's never empty.
+// Returns a shortest text for each pattern that can be found.
 pub fn Lexer.spellings(self) -> Map<Size, Text> {
+  var spellings = Map<Size, Text>()
+  @visit_matches((pattern, text) => if not spellings.has(pattern) { spellings[pattern] = text })
+  spellings
+}
+
+// Returns a text for each state in which a pattern wins, with the shortest first.
+pub fn Lexer.variants(self, pattern: Size) -> List<Text> {
+  var variants = List<Text>()
+  @visit_matches((winner, text) => if winner == pattern { variants.push(text) })
+  variants
+}
+
+// Visits each state in which a pattern wins, by a breadth-first search, with a shortest text that
+// leads there. Like a match, that's never empty.
+fn Lexer.visit_matches(self, visit: fn(Size, Str)) {
   characters = @distinct_characters()
-  var spellings = Map<Size, Text>(), queue = Deque<(u32, Text)>(), seen = Set<u32>.of([dead_state])
+  var queue = Deque<(u32, Text)>(), seen = Set<u32>.of([dead_state])
   queue.push_back((start_state, ""))
   while queue.pop_front() is some((state, text)) {
-    if not text.is_empty() and @accepted[state] is some(pattern) and not spellings.has(pattern) {
-      spellings[pattern] = text
-    }
-
+    if not text.is_empty() and @accepted[state] is some(pattern) { visit(pattern, text) }
     for character in characters {
       next = @next_state(state, band_of(@alphabet.starts, Int(character)))
       if seen.add(next) { queue.push_back((next, "{text}{character}")) }
     }
   }
-
-  spellings
 }
 
 fn Lexer.next_state(self, state: u32, band: Size) -> u32 {

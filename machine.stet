@@ -139,7 +139,7 @@ pub fn Machine.run(self, text: Str, report: fn(Event)) -> Failure? {
 }
 
 // Returns the first token at or after an offset.
-fn Machine.lexeme_at(self, text: Str, offset: Size, edit footprints: Footprints) -> Lexeme {
+pub fn Machine.lexeme_at(self, text: Str, offset: Size, edit footprints: Footprints) -> Lexeme {
   var start = offset
   while @grammar.lexer.longest_match(text, start, edit footprints) is some(found) {
     // The pattern in the place of the end of the input is the one for what's skipped.
