@@ -11,3 +11,7 @@ pub const statements = """
   %token NUMBER = [0-9]+;
   %skip = [ \\n]+ | "#" [^\\n]*;
   """
+
+// Rules to add to a grammar. Their first is e0, which matches nothing, by way of 4,096 uses of e12.
+pub const empty_rules =
+  List.filled_by(12, level => "e{level} = e{level + 1} e{level + 1};").join("\n") + "\ne12 = ;"

@@ -1,4 +1,4 @@
-import ./fixtures { statements }
+import ./fixtures { empty_rules, statements }
 
 fn stuck(text: Str, source: Str = statements) -> Situation {
   (Machine(source).failure(text) else panic("the text is valid")).situation
@@ -74,4 +74,11 @@ test "whitespace is skipped unless the grammar says otherwise" {
 
 test "input may nest to any depth" {
   expect stuck("print {"(".repeat(50_000)}1").open_rules.size == 100_002
+}
+
+test "checking doesn't go through every use of rules that match nothing" {
+  var steps = 0
+  failure = try Machine("r = 'a' e0 'b'; {empty_rules}").run("a a", _ => { steps += 1 })
+  expect "{failure.situation}" == `expected "b", but found "a"`
+  expect steps < 10
 }
