@@ -2,6 +2,7 @@
 // every leftmost derivation, and one token of lookahead is enough if no two survive the same token.
 import random
 import ./examples { ExampleWriter }
+import ./fixtures { empty_rules }
 import ./machine { Machine }
 import ./problems { GrammarError }
 import ./random_grammar { Alternatives, Item, Place, RandomGrammar, Symbol, Word, place_after }
@@ -263,6 +264,30 @@ test "every failure point of a random grammar gets an example, with the fewest t
 
       expect failure?.situation.point == point
       expect consumed == fewest[(point.line, point.column)]
+    }
+  }
+}
+
+test "wherever a grammar matches nothing, checking takes steps in proportion to the text" {
+  set_time_limit(120s)
+  for seed in 0..1000 {
+    model = Model(seed)
+    source = model.grammar.source
+    plain = Machine(source) catch _ { continue }
+    var rng = random.new(seed)
+    at = plain.grammar.nodes[rng.below(plain.grammar.start_node())].offset
+    padded = Machine("{source[..at]} e0 {source[at..]} {empty_rules}")
+    for mistake in model.mistakes(plain, edit rng) {
+      var tokens = 0, rules = 0
+      failure = padded.run(mistake.text, event => match event {
+        :consumed(_) => tokens += 1
+        :opened(_, _) => rules += 1
+        :closed => {}
+      })
+
+      // Without left recursion, a token can begin each rule at most once.
+      expect failure?.start == mistake.start
+      expect rules <= tokens * padded.grammar.rules.size
     }
   }
 }
