@@ -66,7 +66,7 @@ The longest token wins. In a tie, a quoted token beats a named one, an earlier n
 
 A grammar is refused, with a line and a column, if it's left-recursive or one token doesn't decide each step. So is one with a rule that's unused or can never finish, or a token that's empty or can never be found.
 
-Checking takes time in proportion to the text, about 60 ms for 10 MB, and input may nest to any depth. Grammars are trusted: a contrived pattern or rule can take exponential time.
+Checking takes time in proportion to the text, about 60 ms for 10 MB, and input may nest to any depth, at about 60 bytes of memory for each open rule. Grammars are trusted: a contrived pattern can take exponential time to read, and contrived rules that match nothing can make `parse` build an exponentially large tree.
 
 ## What's proved
 These hold for every grammar, list of samples and text, in calls that return:
@@ -87,6 +87,7 @@ These are checked at run time, and a proof shows that the check can't be skipped
 These are only tested:
 - An independent model is compared with the package on 6,000 random grammars, which have groups, named tokens and `%skip`, and of which over 1,000 are accepted. It covers which grammars are refused, the rules named as unused, endless or left-recursive, which texts are valid, each failure's offsets and situation, and each point's line and column. Every point of those grammars also has to get an example, with as few tokens before the point as the model needs.
 - Some of them are given samples, to see that each message stays at the place where the model says it was taught, that errors have the right line and column, and that `parse` rejects wrong input.
+- Some are given rules that match nothing, to see that checking takes steps in proportion to the text.
 - Trees are compared with random derivations from those grammars.
 - With tokens that easily run together, a point has to get an example if a text of up to five characters leads to it.
 - The lexer, and its finding of empty and hidden tokens, are compared with a plain matcher.

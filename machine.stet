@@ -84,8 +84,9 @@ pub fn Machine.failure(self, text: Str) -> Failure? {
   @run(text, _ => {})
 }
 
-// Like `failure`, but also reports each rule and token along the way.
-pub fn Machine.run(self, text: Str, report: fn(Event)) -> Failure? {
+// Like `failure`, but also reports each rule and token along the way. Only a tree needs the rules
+// that match nothing, and there can be exponentially many uses of them.
+pub fn Machine.run(self, text: Str, report: fn(Event), reports_empty: Bool = false) -> Failure? {
   var footprints = Footprints {}
   var next = @lexeme_at(text, 0, edit footprints)
   var tasks: List<Task> = [:match_node(@grammar.end_node()), :match_node(@grammar.start_node())]
@@ -105,6 +106,8 @@ pub fn Machine.run(self, text: Str, report: fn(Event)) -> Failure? {
         situation = @situation(node, tasks, passed, @token_of(next, text))
         return Failure { situation, start: next.start, end: next.end }
       }
+
+      if not reports_empty { continue }
     }
 
     match @grammar.nodes[node].shape {

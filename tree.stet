@@ -20,7 +20,7 @@ pub type Node { tree: read Tree, index: Size }
 // Returns none if the text isn't valid.
 pub fn build(machine: Machine, text: Str) -> Tree? {
   var entries = List<Entry>(), open = List<Size>(), consumed_to = 0
-  failure = machine.run(text, event => match event {
+  failure = machine.run(text, reports_empty: true, report: event => match event {
     :opened(rule, start) => {
       open.push(entries.size)
       entries.push(Entry { label: :rule(u32(rule)), start, end: start, after: 0 })
