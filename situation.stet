@@ -15,7 +15,8 @@ pub data Situation {
   point: Point,
   // The rules that had begun and were still missing something, with the outermost first.
   open_rules: List<Text>,
-  // Every token that could have come next, in the grammar's order.
+  // Every token that could have come next. The quoted ones come first and then the named ones, each
+  // in the grammar's order, and last the end of the input.
   expected: List<Token>,
   found: Token,
 }
