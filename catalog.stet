@@ -2,7 +2,8 @@
 import ./situation { Point, Situation }
 import ./tokens { Token }
 
-// A wrong input, and what to tell someone who makes that mistake.
+// A wrong input, and what to tell someone who makes that mistake. The message may have the blanks
+// <found>, <expected> and <opened>.
 pub data Sample { input: Text, message: Text }
 
 pub type Catalog { pub readonly samples: Map<Situation, Sample> }

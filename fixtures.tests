@@ -12,6 +12,16 @@ pub const statements = """
   %skip = [ \\n]+ | "#" [^\\n]*;
   """
 
+pub const blocks = """
+  prog  = stmt*;
+  stmt  = "let" NAME "=" value ";" | "if" value block;
+  block = "\{" stmt* "}";
+  value = NAME | NUMBER | STRING | "(" value ")";
+  %token NAME   = [a-z]+;
+  %token NUMBER = [0-9]+;
+  %token STRING = '"' [^"\\n]* '"';
+  """
+
 // Rules to add to a grammar. Their first is e0, which matches nothing, by way of 4,096 uses of e12.
 pub const empty_rules =
   List.filled_by(12, level => "e{level} = e{level + 1} e{level + 1};").join("\n") + "\ne12 = ;"

@@ -21,8 +21,9 @@ pub type Machine {
   // Messages are kept by point, so two nodes with one point would borrow each other's.
   claim in_text_order(@points.values())
 
-// `start` and `end` are the offsets of the token that was found.
-pub data Failure { situation: Situation, start: Size, end: Size }
+// `start` and `end` are the offsets of the token that was found. `opened` is where the innermost
+// open rule's first token starts, or `start` if no rule is open.
+pub data Failure { situation: Situation, start: Size, end: Size, opened: Size }
 
 // A token in the text. A stray character has a kind that's past the end of the grammar's tokens.
 pub data Lexeme { kind: Size, start: Size, end: Size } where start <= end
@@ -93,9 +94,13 @@ pub fn Machine.run(self, text: Str, report: fn(Event), reports_empty: Bool = fal
 
   // The nodes that could have taken the next token, had it been another one.
   var passed = List<Size>()
+
+  // Where each open rule's first token starts. Keeping that in `close_rule` would grow every task.
+  var rule_starts = List<Size>()
   while tasks.pop() is some(task) {
     :match_node(node) = task else {
       report(:closed)
+      _ = rule_starts.pop()
       continue
     }
 
@@ -104,7 +109,8 @@ pub fn Machine.run(self, text: Str, report: fn(Event), reports_empty: Bool = fal
       passed.push(node)
       if not @lookahead.can_be_empty[node] {
         situation = @situation(node, tasks, passed, @token_of(next, text))
-        return Failure { situation, start: next.start, end: next.end }
+        opened = rule_starts.last() else next.start
+        return Failure { situation, start: next.start, end: next.end, opened }
       }
 
       if not reports_empty { continue }
@@ -118,6 +124,7 @@ pub fn Machine.run(self, text: Str, report: fn(Event), reports_empty: Bool = fal
       }
       :call(rule) => {
         report(:opened(rule, next.start))
+        rule_starts.push(next.start)
         tasks.push(:close_rule(rule))
         tasks.push(:match_node(@grammar.rules[rule].body))
       }

@@ -22,16 +22,19 @@ pub data Situation {
 }
 
 Situation is Shown {
-  fn text(self) -> Text {
-    var choices = ""
-    for index, token in @expected {
-      if index > 0 {
-        choices.add(if index == @expected.size - 1 { " or " } else { ", " })
-      }
+  fn text(self) -> Text { "expected {choices(@expected)}, but found {@found}" }
+}
 
-      choices.add("{token}")
+// Lists tokens as in `"(", NAME or NUMBER`.
+pub fn choices(tokens: [Token]) -> Text {
+  var output = ""
+  for index, token in tokens {
+    if index > 0 {
+      output.add(if index == tokens.size - 1 { " or " } else { ", " })
     }
 
-    "expected {choices}, but found {@found}"
+    output.add("{token}")
   }
+
+  output
 }

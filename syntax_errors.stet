@@ -9,6 +9,7 @@
 pub module
 
 import scan
+import ./blanks
 import ./catalog { Catalog }
 import ./examples { ExampleWriter }
 import ./machine { Machine }
@@ -27,7 +28,8 @@ pub type Tree = tree.Tree
 pub type Node = tree.Node
 
 pub data SyntaxError {
-  // The sample's message, or if there's no sample, what was expected and what was found.
+  // The sample's message with its blanks filled, or if there's no sample, what was expected and
+  // what was found.
   message: Text,
   // The closest sample that fails at the same point.
   sample: Sample?,
@@ -154,7 +156,10 @@ pub fn Parser.check(self, text: Str) -> SyntaxError? {
   claim result?.start == @machine.failure(text)?.start
     and result?.end == @machine.failure(text)?.end
   claim if result is some(error) { @points().has(error.situation.point) }
-  claim if @recorded_message(text) is some(message) { result?.message == message }
+  claim if @recorded_message(text) is some(message) {
+    @machine.failure(text) is some(failure)
+      and result?.message == blanks.filled(message, text, failure)
+  }
 
   // A message comes from a sample exactly when the point has one, and that sample fails there.
   claim if result is some(error) {
@@ -162,7 +167,8 @@ pub fn Parser.check(self, text: Str) -> SyntaxError? {
   }
 
   claim if result is some(error) and error.sample is some(sample) {
-    error.message == sample.message
+    @machine.failure(text) is some(failure)
+      and error.message == blanks.filled(sample.message, text, failure)
       and @catalog.samples.values().has(sample)
       and @machine.failure(sample.input)?.situation.point == error.situation.point
   }
@@ -180,7 +186,10 @@ pub fn Parser.check(self, text: Str) -> SyntaxError? {
   sample: Sample? = @catalog.closest(failure.situation).map(closest => @catalog.samples[closest])
   position = scan.position(text, failure.start)
   SyntaxError {
-    message: sample?.message else "{failure.situation}",
+    message: match sample {
+      some(chosen) => blanks.filled(chosen.message, text, failure)
+      none => "{failure.situation}"
+    },
     sample,
     situation: failure.situation,
     start: failure.start,

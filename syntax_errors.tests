@@ -1,4 +1,4 @@
-import ./fixtures { statements }
+import ./fixtures { blocks, statements }
 
 const no_semicolon = Sample { input: "let a = 1", message: "end the statement with ;" }
 const extra_bracket = Sample { input: "let a = 1);", message: "this ) closes nothing" }
@@ -40,6 +40,38 @@ test "a message is used as it was given, even if it's empty" {
   message = each("", " \{x}\n")
   expect Parser(statements, [Sample { input: "print", message }]).check("print ;")?.message
     == message
+}
+
+fn report(parser: Parser, text: Str) -> Text {
+  "{parser.check(text) else panic("the text is valid")}"
+}
+
+test "blanks are filled from the failure that's reported, and the sample keeps them" {
+  sample = Sample { input: "}", message: "<found> at <opened> isn't a <statement>" }
+  parser = Parser(blocks, [sample])
+  expect report(parser, `let a = 1; "<opened>"`)
+    == `1:12: "\"<opened>\"" at 1:12 isn't a <statement>`
+  forty = "a".repeat(40)
+  expect report(parser, forty) == "1:1: \"{forty}\" at 1:1 isn't a <statement>"
+  expect report(parser, forty + "a") == "1:1: \"{forty}\"... at 1:1 isn't a <statement>"
+  error = try parser.check("}")
+  expect error.message == `"}" at 1:1 isn't a <statement>` and error.sample == sample
+  expect parser.parse("}") fails error
+}
+
+test "a default message has no blanks" {
+  expect report(Parser("r = '<found>' '<opened>';"), "<opened>")
+    == `1:1: expected "<found>", but found "<opened>"`
+}
+
+test "messages conflict as they're written, wherever their rules began" {
+  var parser = Parser(blocks, [Sample { input: "let 1", message: "<found> at <opened>" }])
+  parser.add(Sample { input: "\n let 2", message: "<found> at <opened>" })
+  expect report(parser, "\n let 2") == `2:6: "2" at 2:2`
+  expect parser.add(Sample {
+    input: each("let 1", " let 1"),
+    message: `"1" at 1:1`,
+  }) fails :conflict(_)
 }
 
 test "a point with no sample borrows nothing, even if it expects the same tokens" {
