@@ -1,77 +1,139 @@
-// Keeps a sample for each recorded situation, and finds the one that suits a new failure.
+// Keeps the accepted samples, and finds the one that suits a new failure.
 import ./situation { Point, Situation }
 import ./tokens { Token }
 
 // A wrong input, and what to tell someone who makes that mistake. The message may have the blanks
 // <found>, <expected> and <opened>.
-pub data Sample { input: Text, message: Text }
+pub data Sample { input: Text, message: Text, scope: Scope = :general }
 
-pub type Catalog { pub readonly samples: Map<Situation, Sample> }
+// A general sample speaks for its whole point. A narrow one speaks there for the kind of token that
+// it found, and for those that it lists. Each entry is one token as an input would spell it, or is
+// empty for the end of the input.
+pub type Scope = general | narrow(List<Text>)
 
-type Distance = (Bool, Int, Int, Int)
+pub fn Sample.entries(self) -> [Text] {
+  match @scope {
+    :general => []
+    :narrow(entries) => entries
+  }
+}
+
+// A sample, with the situation in which it fails and the tokens that its entries stand for.
+pub data Record { sample: Sample, situation: Situation, listed: List<Token> }
+
+pub type Catalog {
+  // In the order in which they were added, which settles ties.
+  pub readonly records: List<Record>,
+  // For each situation, the position of its first record.
+  firsts: Map<Situation, Size>,
+}
+  claim every situation, at in @firsts {
+    at < @records.size and @records[at].situation == situation
+  }
+
+  claim every at in 0..@records.size {
+    @firsts.get(@records[at].situation) is some(first) and first <= at
+  }
+
+// How a sample relates to the token that was found, with the closest first.
+type Kinship = found | listed | other
+
+type Distance = (Int, Int, Int, Int)
 
 pub fn Catalog.new() -> Catalog {
-  claim result.samples.is_empty()
+  claim result.records.is_empty()
 
-  Catalog { samples: Map() }
+  Catalog { records: [], firsts: Map() }
 }
 
-// Records a sample for a situation that has none. An earlier sample is never replaced.
-pub fn Catalog.record(edit self, take situation: Situation, take sample: Sample) {
-  if not @samples.has(situation) { @samples[situation] = sample }
+pub fn Catalog.add(edit self, take record: Record) {
+  claim @records == old @records + [record]
+
+  if not @firsts.has(record.situation) { @firsts[record.situation] = @records.size }
+  @records.push(record)
 }
 
-// Returns the recorded situation that's closest to a failure's, among those at the same point.
-pub fn Catalog.closest(self, failure: Situation) -> Situation? {
-  claim (result is not none) == @covers(failure.point)
+// Returns the position of the first record with just this situation.
+pub fn Catalog.first_in(self, situation: Situation) -> Size? {
+  claim result == @records.find_where(record => record.situation == situation)
+
+  @firsts.get(situation)
+}
+
+// Returns the position of the record that's closest to a failure, among those that speak for it.
+pub fn Catalog.closest(self, failure: Situation) -> Size? {
+  claim (result is not none) == @explains(failure.point, failure.found)
   claim if result is some(chosen) { @is_closest(chosen, failure) }
 
-  if @samples.has(failure) { return failure }
-  var best: Size? = none, least: Distance = (false, 0, 0, 0)
-  for at in 0..@samples.size {
+  if @first_in(failure) is some(same) { return same }
+  var best: Size? = none, least: Distance = (0, 0, 0, 0)
+  for at, record in @records {
     invariant if best is some(leader) {
-      leader < at
-        and least == rank(failure, @samples.key_at(leader))
-        and @leads(leader, failure, at)
+      leader < at and least == rank(failure, @records[leader]) and @leads(leader, failure, at)
     } else {
-      every earlier in 0..at { @samples.key_at(earlier).point != failure.point }
+      every earlier in 0..at {
+        not @records[earlier].speaks_for(failure.point, failure.found)
+      }
     }
 
-    if @samples.key_at(at).point != failure.point { continue }
-    candidate = distance(failure, @samples.key_at(at))
+    if record.situation.point != failure.point { continue }
+    if record.sample.scope != :general and record.kinship(failure.found) == :other { continue }
+    candidate = distance(failure, record)
     if best is none or candidate < least {
       best = at
       least = candidate
     }
   }
 
-  @samples.key_at(try best)
+  best
 }
 
+// Returns the points that have a general sample.
 pub fn Catalog.covered_points(self) -> Set<Point> {
   claim every point: Point { result.has(point) == @covers(point) }
 
   var points = Set<Point>()
-  for recorded, _ in @samples { points.add(recorded.point) }
+  for record in @records {
+    if record.sample.scope == :general { points.add(record.situation.point) }
+  }
+
   points
 }
 
+fn Record.kinship(self, token: Token) -> Kinship {
+  if @situation.found == token { :found } else if @listed.has(token) { :listed } else { :other }
+}
+
+pub spec fn Record.speaks_for(self, point: Point, token: Token) -> Bool {
+  @situation.point == point
+    and (@sample.scope == :general or @situation.found == token or @listed.has(token))
+}
+
+pub spec fn Catalog.explains(self, point: Point, token: Token) -> Bool {
+  any record in @records { record.speaks_for(point, token) }
+}
+
 pub spec fn Catalog.covers(self, point: Point) -> Bool {
-  any recorded, _ in @samples { recorded.point == point }
+  any record in @records {
+    record.situation.point == point and record.sample.scope == :general
+  }
 }
 
-pub spec fn Catalog.is_closest(self, chosen: Situation, failure: Situation) -> Bool {
-  if @samples.has(failure) { return chosen == failure }
-  @samples.position(chosen) is some(at) and @leads(at, failure, @samples.size)
+pub spec fn Catalog.is_closest(self, chosen: Int, failure: Situation) -> Bool {
+  if @records.find_where(record => record.situation == failure) is some(same) {
+    return chosen == same
+  }
+
+  0 <= chosen < @records.size and @leads(chosen, failure, @records.size)
 }
 
-// Whether a sample is at the failure's point, and beats the others there among the first `count`.
-// A tie goes to the earlier one.
+// Whether a record speaks for the failure, and beats the others that do among the first `count`. A
+// tie goes to the earlier one.
 spec fn Catalog.leads(self, leader: Int, failure: Situation, count: Int) -> Bool {
-  chosen = @samples.key_at(leader)
-  chosen.point == failure.point and every at in 0..count {
-    other = @samples.key_at(at)
-    if other.point == failure.point {
+  chosen = @records[leader]
+  chosen.speaks_for(failure.point, failure.found) and every at in 0..count {
+    other = @records[at]
+    if other.speaks_for(failure.point, failure.found) {
       (rank(failure, chosen), leader) <= (rank(failure, other), at)
     }
   }
@@ -79,10 +141,17 @@ spec fn Catalog.leads(self, leader: Int, failure: Situation, count: Int) -> Bool
 
 // README.md's order of closeness, in which less is closer. It shares no code with `distance`, so
 // that a slip in either one shows.
-spec fn rank(failure: Situation, recorded: Situation) -> (Bool, Int, Int, Int) {
+spec fn rank(failure: Situation, record: Record) -> (Int, Int, Int, Int) {
+  recorded = record.situation
   shared = common_ending(failure.open_rules, recorded.open_rules)
   (
-    recorded.found != failure.found,
+    if recorded.found == failure.found {
+      0
+    } else if record.listed.has(failure.found) {
+      1
+    } else {
+      2
+    },
     -shared,
     in_just_one(recorded.expected, failure.expected),
     recorded.open_rules.size - shared,
@@ -101,12 +170,13 @@ spec fn in_just_one(a: [Token], b: [Token]) -> Int {
 
 // The earlier parts matter more. The token that was found comes first, because a message is most
 // often about that, as in "use = and not ==".
-fn distance(failure: Situation, recorded: Situation) -> Distance {
-  claim result == rank(failure, recorded)
+fn distance(failure: Situation, record: Record) -> Distance {
+  claim result == rank(failure, record)
 
+  recorded = record.situation
   shared_rules = count_shared_innermost(failure.open_rules, recorded.open_rules)
   (
-    failure.found != recorded.found,
+    Int(record.kinship(failure.found)),
     -shared_rules,
     count_missing(failure.expected, recorded.expected)
       + count_missing(recorded.expected, failure.expected),

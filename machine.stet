@@ -166,6 +166,13 @@ pub fn Machine.lexeme_at(self, text: Str, offset: Size, edit footprints: Footpri
   }
 }
 
+// Returns the token that a text is, with nothing around it. The empty text is the end of the input.
+pub fn Machine.sole_token(self, text: Str) -> Token? {
+  var footprints = Footprints {}
+  lexeme = @lexeme_at(text, 0, edit footprints)
+  if lexeme.start == 0 and lexeme.end == text.size { @token_of(lexeme, text) } else { none }
+}
+
 fn Machine.token_of(self, lexeme: Lexeme, text: Str) -> Token {
   @grammar.tokens.get(lexeme.kind) else :stray(text[lexeme.start..lexeme.end].char_list()[0])
 }

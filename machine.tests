@@ -82,3 +82,11 @@ test "checking doesn't go through every use of rules that match nothing" {
   expect "{failure.situation}" == `expected "b", but found "a"`
   expect steps < 10
 }
+
+test "a text that's one token is read as input is" {
+  machine = Machine(statements)
+  expect ["let", "letter", "12", "$", "é", ""].map(text => machine.sole_token(text))
+    == [:literal("let"), :named("NAME"), :named("NUMBER"), :stray('$'), :stray('é'), :end]
+  expect machine.sole_token(each("a b", "a1", "$$", " ", " a", "a ", "a# note", "# note")) is none
+  expect Machine("r = 'a'; %skip = ;").sole_token(" ") == :stray(' ')
+}

@@ -10,7 +10,7 @@ pub module
 
 import scan
 import ./blanks
-import ./catalog { Catalog }
+import ./catalog { Catalog, Record }
 import ./examples { ExampleWriter }
 import ./machine { Machine }
 import ./problems
@@ -21,6 +21,7 @@ import ./tree
 pub type GrammarError = problems.GrammarError
 pub type Problem = problems.Problem
 pub type Sample = catalog.Sample
+pub type Scope = catalog.Scope
 pub type Situation = situation.Situation
 pub type Point = situation.Point
 pub type Token = tokens.Token
@@ -31,7 +32,7 @@ pub data SyntaxError {
   // The sample's message with its blanks filled, or if there's no sample, what was expected and
   // what was found.
   message: Text,
-  // The closest sample that fails at the same point.
+  // The closest sample that fails at the same point and speaks for the token that was found.
   sample: Sample?,
   situation: Situation,
   // The byte offsets of the token that was found, and its line and column, which count from 1.
@@ -46,10 +47,13 @@ SyntaxError is Shown {
 }
 
 // Why a sample was refused.
-pub type Refusal = valid(Sample) | conflict(Conflict)
+pub type Refusal = valid(Sample) | conflict(Conflict) | bad_entry(BadEntry)
 
 // `sample` fails in the same situation as `earlier`, but has another message.
 pub data Conflict { sample: Sample, earlier: Sample, situation: Situation }
+
+// `entry` is the first in a narrow sample's list that's neither empty nor exactly one token.
+pub data BadEntry { sample: Sample, entry: Text }
 
 Refusal is Shown {
   fn text(self) -> Text {
@@ -59,12 +63,14 @@ Refusal is Shown {
         inputs = "{tokens.quoted(earlier.input)} and {tokens.quoted(sample.input)}"
         "the samples {inputs} have different messages, but fail identically ({shared}) at {shared.point}"
       }
+      :bad_entry(BadEntry { sample, entry }) => "the sample {tokens.quoted(sample.input)} lists {tokens.quoted(entry)}, which isn't exactly one token"
     }
   }
 }
 
-// A failure point with no message. The example is a short input that fails there, ready to become a
-// sample. It's none if no such input was found, as when two tokens would always run together.
+// A failure point with no general sample. The example is a short input that fails there, ready to
+// become a sample. It's none if no such input was found, as when two tokens would always run
+// together.
 pub data Gap { point: Point, example: Text? }
 
 Gap is Shown {
@@ -75,9 +81,20 @@ Gap is Shown {
 }
 
 pub type Parser { machine: Machine, catalog: Catalog }
-  // Each sample is kept under the situation in which it really fails.
-  claim every recorded, sample in @catalog.samples {
-    @machine.failure(sample.input)?.situation == recorded
+  // Each sample is kept with the situation in which it really fails, and the tokens that it lists.
+  claim every record in @catalog.records {
+    @machine.failure(record.sample.input)?.situation == record.situation
+      and record.listed.size == record.sample.entries().size
+      and every at, entry in record.sample.entries() {
+        @machine.sole_token(entry) == record.listed[at]
+      }
+  }
+
+  // Samples that fail identically have one message.
+  claim every record in @catalog.records {
+    every other in @catalog.records {
+      if record.situation == other.situation { record.sample.message == other.sample.message }
+    }
   }
 
 // Reads a grammar, and adds the samples in order. It fails at the first one that's refused.
@@ -86,19 +103,19 @@ pub fn Parser.new(grammar: Str, samples: [Sample] = []) -> Parser fails GrammarE
     every sample in samples { result.recorded_message(sample.input) == sample.message }
   }
 
-  claim if succeeds {
-    every _, kept in result.catalog.samples { samples.has(kept) }
-  }
-
+  claim if succeeds { result.samples() == samples }
   claim if succeeds { identical(result.machine, Machine(grammar)) }
 
-  // A sample is refused only if it's valid, or fails like another that has a different message.
+  // A sample is refused only if it's valid, lists something that isn't a token, or fails like
+  // another that has a different message.
   claim if Machine(grammar) returns machine and fails {
     any sample in samples {
-      machine.failure(sample.input) is none or any other in samples {
-        other.message != sample.message
-          and machine.failure(other.input)?.situation == machine.failure(sample.input)?.situation
-      }
+      machine.failure(sample.input) is none
+        or sample.entries().any(entry => machine.sole_token(entry) is none)
+        or any other in samples {
+          other.message != sample.message
+            and machine.failure(other.input)?.situation == machine.failure(sample.input)?.situation
+        }
     }
   }
 
@@ -108,46 +125,59 @@ pub fn Parser.new(grammar: Str, samples: [Sample] = []) -> Parser fails GrammarE
 }
 
 // Parses a sample, and records its message for the situation in which it fails. A sample that fails
-// just like an earlier one and has the same message is accepted, and changes nothing.
+// just like an earlier one and has the same message is kept too, and speaks for its own tokens.
 pub fn Parser.add(edit self, sample: Sample) fails Refusal {
-  claim fails
-    == ((old self).machine.failure(sample.input) is none
-      or ((old self).recorded_message(sample.input) is some(message) and message != sample.message))
+  spec is_valid = (old self).machine.failure(sample.input) is none
+  spec has_conflict =
+    (old self).recorded_message(sample.input) is some(message) and message != sample.message
+  spec first_bad =
+    sample.entries().find_where(entry => (old self).machine.sole_token(entry) is none)
+
+  claim fails == (is_valid or has_conflict or first_bad is not none)
   claim if fails { identical(self, old self) }
   claim identical(@machine, old @machine)
   claim if succeeds { @recorded_message(sample.input) == sample.message }
-  claim every recorded, kept in @catalog.samples {
-    kept == sample or (old self).catalog.samples.get(recorded) == kept
-  }
-
   claim every text: Text {
     if @machine.failure(text) returns _ and (old self).recorded_message(text) is some(message) {
       @recorded_message(text) == message
     }
   }
 
-  // A refusal says what's wrong.
-  claim if fails :valid(refused) { refused == sample and @machine.failure(sample.input) is none }
+  // A refusal says what's wrong, and gives the first reason that applies.
+  claim if fails :valid(refused) { refused == sample and is_valid }
   claim if fails :conflict(conflict) {
     conflict.sample == sample
+      and has_conflict
       and @machine.failure(sample.input)?.situation == conflict.situation
-      and @catalog.samples.get(conflict.situation) == conflict.earlier
+      and @catalog.first_in(conflict.situation) is some(at)
+      and @catalog.records[at].sample == conflict.earlier
   }
 
-  // The samples stay in the order in which they were added, which settles ties.
-  claim @catalog.samples.size >= (old self).catalog.samples.size
-  claim every at in 0..(old self).catalog.samples.size {
-    @catalog.samples.key_at(at) == (old self).catalog.samples.key_at(at)
-      and @catalog.samples.value_at(at) == (old self).catalog.samples.value_at(at)
+  claim if fails :bad_entry(bad) {
+    bad.sample == sample
+      and not is_valid
+      and not has_conflict
+      and first_bad is some(at)
+      and sample.entries()[at] == bad.entry
   }
+
+  // Every sample is kept, in the order in which they were added, which settles ties.
+  claim if succeeds { @samples() == (old self).samples() + [sample] }
 
   failure = @machine.failure(sample.input) else fail :valid(sample)
-  if @catalog.samples.get(failure.situation) is some(earlier)
-      and earlier.message != sample.message {
-    fail :conflict(Conflict { sample, earlier, situation: failure.situation })
+  if @catalog.first_in(failure.situation) is some(at) {
+    earlier = @catalog.records[at].sample
+    if earlier.message != sample.message {
+      fail :conflict(Conflict { sample, earlier, situation: failure.situation })
+    }
   }
 
-  @catalog.record(failure.situation, sample)
+  var listed = List<Token>()
+  for entry in sample.entries() {
+    listed.push(@machine.sole_token(entry) else fail :bad_entry(BadEntry { sample, entry }))
+  }
+
+  @catalog.add(Record { sample, situation: failure.situation, listed })
 }
 
 // Returns the first syntax error in a text, or none if it's valid.
@@ -161,29 +191,38 @@ pub fn Parser.check(self, text: Str) -> SyntaxError? {
       and result?.message == blanks.filled(message, text, failure)
   }
 
-  // A message comes from a sample exactly when the point has one, and that sample fails there.
+  // A message comes from a sample exactly when one speaks for the token at that point.
   claim if result is some(error) {
-    (error.sample is not none) == @catalog.covers(error.situation.point)
+    (error.sample is not none) == @catalog.explains(error.situation.point, error.situation.found)
   }
 
   claim if result is some(error) and error.sample is some(sample) {
     @machine.failure(text) is some(failure)
       and error.message == blanks.filled(sample.message, text, failure)
-      and @catalog.samples.values().has(sample)
+      and @samples().has(sample)
       and @machine.failure(sample.input)?.situation.point == error.situation.point
+  }
+
+  // A narrow sample is never used for a token that it neither found nor listed.
+  claim if result is some(error)
+      and error.sample is some(sample)
+      and sample.scope is :narrow(entries) {
+    @machine.failure(sample.input)?.situation.found == error.situation.found
+      or any entry in entries { @machine.sole_token(entry) == error.situation.found }
   }
 
   // Without one, the message only describes the situation, and so is no other point's.
   claim if result is some(error) and error.sample is none { error.message == "{error.situation}" }
 
-  // No sample at that point is closer.
+  // No sample that speaks for it is closer.
   claim if result is some(error) and error.sample is some(sample) {
-    @machine.failure(sample.input) is some(chosen)
-      and @catalog.is_closest(chosen.situation, error.situation)
+    any at in 0..@catalog.records.size {
+      @catalog.records[at].sample == sample and @catalog.is_closest(at, error.situation)
+    }
   }
 
   failure = try @machine.failure(text)
-  sample: Sample? = @catalog.closest(failure.situation).map(closest => @catalog.samples[closest])
+  sample: Sample? = @catalog.closest(failure.situation).map(at => @catalog.records[at].sample)
   position = scan.position(text, failure.start)
   SyntaxError {
     message: match sample {
@@ -219,7 +258,7 @@ pub fn Parser.points(self) -> List<Point> {
   @machine.points.values()
 }
 
-// Returns the failure points that have no message yet, in the order of the grammar's text.
+// Returns the failure points that have no general sample yet, in the order of the grammar's text.
 pub fn Parser.audit(self) -> List<Gap> {
   claim every point: Point {
     result.any(gap => gap.point == point) == (@points().has(point) and not @catalog.covers(point))
@@ -243,8 +282,11 @@ pub fn Parser.audit(self) -> List<Gap> {
 // The message of the sample that fails exactly as this text does.
 pub spec fn Parser.recorded_message(self, text: Str) -> Text? {
   failure = try @machine.failure(text)
-  @catalog.samples.get(failure.situation)?.message
+  @catalog.records[try @catalog.first_in(failure.situation)].sample.message
 }
+
+// The accepted samples, in the order in which they were added.
+pub spec fn Parser.samples(self) -> [Sample] { @catalog.records.map(record => record.sample) }
 
 // The audit can be trusted: an error goes without a sample's message only at a point that it lists.
 pub proof fn audit_lists_every_unexplained_error(parser: Parser, text: Str) {

@@ -189,3 +189,95 @@ test "a gap with no example is shown without one" {
   expect Parser("r = ANY*; %token ANY = [^];").audit().map(gap => "{gap}")
     == ["grammar line 1, in r: r = ANY* • ; %token ANY = [^];"]
 }
+
+fn narrow(input: Str, message: Str, entries: List<Text> = []) -> Sample {
+  Sample { input, message, scope: :narrow(entries) }
+}
+
+const keyword = Sample { input: "let if", message: "<found> is a keyword", scope: :narrow(["let"]) }
+
+test "a narrow sample speaks for the token that it found and those that it lists" {
+  parser = Parser(blocks, [keyword])
+  expect report(parser, "let if") == `1:5: "if" is a keyword`
+  expect report(parser, "let let = 2;") == `1:5: "let" is a keyword`
+  expect parser.check(each("let if", "let let = 2;"))?.sample == keyword
+  expect report(parser, "let = 2;") == `1:5: expected NAME, but found "="`
+  expect parser.check("let = 2;")?.sample is none
+  expect report(parser, "if let") == `1:4: expected "(", NAME, NUMBER or STRING, but found "let"`
+  expect parser.audit().size == 10
+}
+
+test "a sample that lists the token beats a general one that shares more rules" {
+  general = Sample { input: "if a \{ let 1", message: "let needs a <expected>, not <found>" }
+  parser = Parser(blocks, [keyword, general])
+  expect report(parser, "if a \{ let let") == `1:12: "let" is a keyword`
+  expect report(parser, "let 42 = 1;") == `1:5: let needs a NAME, not "42"`
+  expect report(parser, "let") == "1:4: let needs a NAME, not the end of the input"
+  expect report(parser, "let é") == `1:5: let needs a NAME, not the character "é" (U+00E9)`
+  expect parser.audit().size == 9
+}
+
+const unclosed_block = narrow("if a \{", "the block at <opened> is never closed")
+
+test "a narrow sample may be about the end of the input alone" {
+  parser = Parser(blocks, [unclosed_block])
+  expect report(parser, "if a \{\n  if b \{\n    if c \{ }\n")
+    == "4:1: the block at 2:8 is never closed"
+  expect report(parser, "if a \{ x = 1; }") == `1:8: expected "let", "if" or "}", but found NAME`
+}
+
+const bad_values: List<Sample> = [
+  narrow(`let a = "x`, "this string is never closed"),
+  narrow("let a = $", "a value is missing", ["@", "", ";", "if", ";"]),
+]
+
+test "a list may have strays, the end of the input and repeats" {
+  parser = Parser(blocks, bad_values)
+  expect report(parser, `let b = "y;`) == "1:9: this string is never closed"
+  expect report(parser, "let b = ;") == "1:9: a value is missing"
+  expect report(parser, "let b =") == "1:8: a value is missing"
+  expect report(parser, "let b = )") == `1:9: expected "(", NAME, NUMBER or STRING, but found ")"`
+}
+
+test "an entry stands for its kind of token, however that's spelled" {
+  parser = Parser(blocks, [narrow("}", "not a statement", ["x"])])
+  expect report(parser, "other") == "1:1: not a statement"
+}
+
+test "a sample is refused for its first entry that isn't exactly one token" {
+  var parser = Parser(blocks)
+  entry = each("a b", " ", "let ", " let", `"x`)
+  sample = narrow("let if", "bad name", ["let", entry, "1 2"])
+  bad = BadEntry { sample, entry }
+  expect parser.add(sample) fails Refusal.bad_entry(bad)
+  expect Parser(blocks, [sample]) fails Refusal.bad_entry(bad)
+  expect report(parser, "let if") == `1:5: expected NAME, but found "if"`
+}
+
+test "a refusal for an entry names the sample and the entry" {
+  expect "{Refusal.bad_entry(BadEntry { sample: keyword, entry: "a\nb" })}"
+    == `the sample "let if" lists "a\nb", which isn't exactly one token`
+}
+
+test "valid input and a conflict are reported before a bad entry" {
+  var parser = Parser(blocks, [keyword])
+  valid = narrow("let a = 1;", "wrong", ["a b"])
+  expect parser.add(valid) fails Refusal.valid(valid)
+  expect parser.add(narrow("let if", "other", ["a b"])) fails :conflict(_)
+  expect parser.add(narrow("let if", keyword.message, ["a b"])) fails :bad_entry(_)
+}
+
+test "samples that fail identically with one message are all kept, each for its own tokens" {
+  first = narrow("let if", "bad name")
+  listing = narrow("let   if", "bad name", ["="])
+  general = Sample { input: "let  if", message: "bad name" }
+  var parser = Parser(blocks, [first])
+  expect parser.add(Sample { ..general, message: "other" }) fails :conflict(_)
+  parser.add(general)
+  parser.add(listing)
+  expect report(parser, each("let if", "let 1", "let =")) == "1:5: bad name"
+  expect parser.check("let if")?.sample == first
+  expect parser.check("let 1")?.sample == general
+  expect parser.check("let =")?.sample == listing
+  expect parser.audit().size == 9
+}
