@@ -100,6 +100,27 @@ pub fn Catalog.covered_points(self) -> Set<Point> {
   points
 }
 
+// Returns, for each point that has samples, the tokens that they found or list.
+pub fn Catalog.tokens_by_point(self) -> Map<Point, Set<Token>> {
+  claim every point: Point {
+    every token: Token {
+      (result.get(point) is some(tokens) and tokens.has(token)) == any record in @records {
+        record.situation.point == point
+          and (record.situation.found == token or record.listed.has(token))
+      }
+    }
+  }
+
+  var by_point = Map<Point, Set<Token>>()
+  for record in @records {
+    edit tokens = by_point.get_or_insert(record.situation.point, Set())
+    tokens.add(record.situation.found)
+    tokens.extend(record.listed)
+  }
+
+  by_point
+}
+
 fn Record.kinship(self, token: Token) -> Kinship {
   if @situation.found == token { :found } else if @listed.has(token) { :listed } else { :other }
 }

@@ -19,6 +19,8 @@ pub type Grammar {
   pub readonly source: Text,
   // The literals, then the named tokens, then the end of the input.
   pub readonly tokens: List<Token>,
+  // Each token's position in `tokens`.
+  kinds: Map<Token, Size>,
   pub readonly rules: List<Rule>,
   // The last three are a call of the first rule, the end of the input, and those two in sequence.
   pub readonly nodes: List<Node>,
@@ -56,7 +58,15 @@ pub fn Grammar.new(source: Str) -> Grammar fails GrammarError {
   nodes.push(Node { shape: :token(patterns.size - 1), rule: 0, offset: first_rule.end })
   nodes.push(Node { shape: :sequence([start, start + 1]), rule: 0, offset: first_rule.offset })
 
-  grammar = Grammar { source, tokens: names.kinds.keys(), rules, nodes, lexer: Lexer(patterns) }
+  grammar = Grammar {
+    source,
+    tokens: names.kinds.keys(),
+    kinds: names.kinds,
+    rules,
+    nodes,
+    lexer: Lexer(patterns),
+  }
+
   grammar.check_tokens(definitions)
   grammar.check_rules_are_used()
   grammar
@@ -66,6 +76,16 @@ pub fn Grammar.start_node(self) -> Size { @nodes.size - 3 }
 pub fn Grammar.end_node(self) -> Size { @nodes.size - 2 }
 pub fn Grammar.root_node(self) -> Size { @nodes.size - 1 }
 pub fn Grammar.end_kind(self) -> Size { @tokens.size - 1 }
+
+// Returns tokens in the order in which they're expected, and then stray characters by code point.
+pub fn Grammar.in_order(self, tokens: Set<Token>) -> List<Token> {
+  claim every token: Token { result.has(token) == tokens.has(token) }
+
+  tokens.keys().sorted_by(token => match token {
+    :stray(character) => @tokens.size + Int(character)
+    else => @kinds[token]
+  })
+}
 
 // Returns the nodes that are directly inside a node. Inside a call is the rule's body.
 pub fn Grammar.inside(self, node: Size) -> List<Size> {

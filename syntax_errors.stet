@@ -68,15 +68,26 @@ Refusal is Shown {
   }
 }
 
-// A failure point with no general sample. The example is a short input that fails there, ready to
-// become a sample. It's none if no such input was found, as when two tokens would always run
-// together.
-pub data Gap { point: Point, example: Text? }
+// A failure point with no general sample.
+pub data Gap {
+  point: Point,
+  // A short input that fails there, ready to become a sample. It's none if no such input was found,
+  // as when two tokens would always run together.
+  example: Text?,
+  // The tokens that have a narrow sample's message there. They're in the order of expected tokens,
+  // and then come stray characters by code point.
+  explained: List<Token> = [],
+}
 
 Gap is Shown {
   fn text(self) -> Text {
-    example = @example else return "{@point}"
-    "{@point}  (try {tokens.quoted(example)})"
+    var output = "{@point}"
+    if not @explained.is_empty() {
+      output.add("  (has a message for {situation.choices(@explained)})")
+    }
+
+    if @example is some(example) { output.add("  (try {tokens.quoted(example)})") }
+    output
   }
 }
 
@@ -269,11 +280,20 @@ pub fn Parser.audit(self) -> List<Gap> {
     if gap.example is some(text) { @machine.failure(text)?.situation.point == gap.point }
   }
 
+  claim every gap in result {
+    every token: Token {
+      gap.explained.has(token) == @catalog.explains(gap.point, token)
+    }
+  }
+
   covered = @catalog.covered_points()
+  by_point = @catalog.tokens_by_point()
   writer = ExampleWriter(@machine)
   var gaps = List<Gap>()
   for point in @points() {
-    if not covered.has(point) { gaps.push(Gap { point, example: writer.failing_at(point) }) }
+    if covered.has(point) { continue }
+    explained = @machine.grammar.in_order(by_point.get(point) else Set())
+    gaps.push(Gap { point, example: writer.failing_at(point), explained })
   }
 
   gaps
@@ -288,9 +308,12 @@ pub spec fn Parser.recorded_message(self, text: Str) -> Text? {
 // The accepted samples, in the order in which they were added.
 pub spec fn Parser.samples(self) -> [Sample] { @catalog.records.map(record => record.sample) }
 
-// The audit can be trusted: an error goes without a sample's message only at a point that it lists.
+// The audit can be trusted: an error goes without a sample's message exactly when it lists the
+// point, and that gap doesn't give the token.
 pub proof fn audit_lists_every_unexplained_error(parser: Parser, text: Str) {
   claim if parser.check(text) is some(error) and parser.audit() returns gaps {
-    (error.sample is none) == gaps.any(gap => gap.point == error.situation.point)
+    (error.sample is none) == gaps.any(
+      gap => gap.point == error.situation.point and not gap.explained.has(error.situation.found)
+    )
   }
 }

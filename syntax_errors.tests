@@ -281,3 +281,36 @@ test "samples that fail identically with one message are all kept, each for its 
   expect parser.check("let =")?.sample == listing
   expect parser.audit().size == 9
 }
+
+// Returns the gap at the point where a text fails.
+fn gap_at(parser: Parser, text: Str) -> Gap? {
+  point = (try parser.check(text)).situation.point
+  parser.audit().first_where(gap => gap.point == point)
+}
+
+test "a gap gives and prints the tokens that have a message there" {
+  parser = Parser(blocks, [keyword])
+  gap = try gap_at(parser, "let")
+  expect gap.explained == [:literal("let"), :literal("if")]
+  expect "{gap}" == "{gap.point}" + `  (has a message for "let" or "if")  (try "let")`
+  expect "{Gap { ..gap, example: none }}" == "{gap.point}" + `  (has a message for "let" or "if")`
+  expect parser.audit().filter(other => other != gap)
+    == Parser(blocks).audit().filter(other => other.point != gap.point)
+}
+
+test "a gap gives each token once, in the order of expected tokens and then by code point" {
+  expect gap_at(Parser(blocks, [unclosed_block]), "if a \{")?.explained == [:end]
+  expect gap_at(Parser(blocks, bad_values), "let a =")?.explained
+    == [:literal(";"), :literal("if"), :end, :stray('"'), :stray('$'), :stray('@')]
+
+  mixed = narrow("let 1", "bad name", ["é", `""`, "\u{0}", "", "x", ")", "2"])
+  expect gap_at(Parser(blocks, [mixed]), "let")?.explained == [
+    :literal(")"),
+    :named("NAME"),
+    :named("NUMBER"),
+    :named("STRING"),
+    :end,
+    :stray('\u{0}'),
+    :stray('é'),
+  ]
+}
