@@ -2,7 +2,8 @@
 import ./grammar { Grammar }
 import ./lexer { Footprints }
 import ./machine { Machine }
-import ./situation { Point }
+import ./situation { Point, Situation }
+import ./tokens { Token }
 
 // Each rule can double the shortest input, so a small grammar can need more than memory holds.
 const max_example_tokens = 10_000
@@ -42,16 +43,36 @@ pub fn ExampleWriter.new(machine: Machine) -> ExampleWriter {
   }
 }
 
-// The tokens are chosen from the grammar, but their spellings may run together, so each candidate
-// is parsed to see that it does fail at the point.
-pub fn ExampleWriter.failing_at(self, point: Point) -> Text? {
-  claim if result is some(text) { @machine.failure(text)?.situation.point == point }
+// Returns an input that fails at the point, with a wrong token that isn't one of those to avoid.
+pub fn ExampleWriter.failing_at(self, point: Point, avoided: Set<Token> = Set()) -> Text? {
+  claim if result is some(text) {
+    @machine.failure(text) is some(failure)
+      and failure.situation.point == point
+      and not avoided.has(failure.situation.found)
+  }
 
   node = try @nodes.get(point)
   words = try @spell(@nodes_before(node))
 
   // An input that just stops is wrong everywhere but at the end, which needs something extra.
   endings = if node == @machine.grammar.end_node() { @extras() } else { [List<Text>()] }
+  usual = try @join_failing_at(point, words, endings)
+  if avoided.is_empty() { return usual }
+  failure = @machine.failure(usual) else panic("an example fails")
+  if not avoided.has(failure.situation.found) { return usual }
+  @change_wrong_token(usual, words, failure.situation, avoided)
+}
+
+// The tokens are chosen from the grammar, but their spellings may run together, so each candidate
+// is parsed to see that it does fail at the point.
+fn ExampleWriter.join_failing_at(
+  self,
+  point: Point,
+  words: [Text],
+  endings: [List<Text>],
+) -> Text? {
+  claim if result is some(text) { @machine.failure(text)?.situation.point == point }
+
   for separator in @separators {
     for ending in endings {
       text = (copy words + ending).join(separator)
@@ -66,6 +87,59 @@ pub fn ExampleWriter.failing_at(self, point: Point) -> Text? {
   }
 
   none
+}
+
+// `usual` is an example that was made from the words, and that fails in the given situation.
+fn ExampleWriter.change_wrong_token(
+  self,
+  usual: Str,
+  words: [Text],
+  stuck: Situation,
+  avoided: Set<Token>,
+) -> Text? {
+  var consumed_to = 0
+  _ = @machine.run(usual, event => if event is :consumed(lexeme) { consumed_to = lexeme.end })
+  endings = @words_except(avoided.union(Set.of(stuck.expected)))
+  for (word, token) in endings {
+    parts = [usual[..consumed_to], word[..]].filter(part => not part.is_empty())
+    for separator in @separators {
+      text = parts.join(separator)
+      if @ends_wrongly(text, stuck.point, token) { return text }
+    }
+  }
+
+  // The earlier words may only have stayed apart because nothing came after them.
+  for (word, token) in endings {
+    text = @join_apart(copy words + [word]) else continue
+    if @ends_wrongly(text, stuck.point, token) { return text }
+  }
+
+  none
+}
+
+// Returns whether a text fails at the point because of its last token, which is the given one.
+fn ExampleWriter.ends_wrongly(self, text: Str, point: Point, token: Token) -> Bool {
+  failure = @machine.failure(text) else return false
+  failure.situation.point == point and failure.situation.found == token and failure.end == text.size
+}
+
+// Returns short spellings of every other kind of token, with the stray characters last.
+fn ExampleWriter.words_except(self, excluded: Set<Token>) -> List<(Text, Token)> {
+  strays = Set.of(excluded.filter_map(token => if token is :stray(character) {
+    some(character)
+  } else {
+    none
+  }))
+
+  characters = @machine.grammar.lexer.distinct_characters(strays).map(character => "{character}")
+  var words = List<(Text, Token)>()
+  for word in @spellings.values() + [""] + characters {
+    if @machine.sole_token(word) is some(token) and not excluded.has(token) {
+      words.push((word, token))
+    }
+  }
+
+  words.sorted_by(((_, token)) => token is :stray(_))
 }
 
 // Follows each word with the first separator that keeps it apart. It works backward, because where

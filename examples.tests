@@ -51,6 +51,50 @@ test "tokens that need different separators each get their own" {
   expect examples_of(source)[4] == "def a \nend"
 }
 
+// Returns the example for the point where a text fails, if the entries' tokens are to be avoided.
+fn example_avoiding(source: Str, text: Str, entries: [Text]) -> Text? {
+  machine = Machine(source)
+  failure = machine.failure(text) else panic("the text is valid")
+  avoided = entries.map(entry => machine.sole_token(entry) else panic("{entry} isn't a token"))
+  ExampleWriter(machine).failing_at(failure.situation.point, Set.of(avoided))
+}
+
+test "a wrong token that's to be avoided is changed, to a stray character if need be" {
+  source = "r = 'x' 'y' 'zz';"
+  expect example_avoiding(source, "x", ["x", "zz"]) == "x"
+  expect example_avoiding(source, "x", [""]) == "x x"
+  expect example_avoiding(source, "x", ["", "x"]) == "x zz"
+  expect example_avoiding(source, "x", ["", "x", "zz"]) == "x a"
+  expect example_avoiding(source, "x", ["", "x", "zz", "a"]) == "x b"
+}
+
+test "the wrong token is changed at either end of the input" {
+  expect example_avoiding("r = 'x' 'y';", "", [""]) == "y"
+  expect example_avoiding("r = 'x' 'y';", "x y x", ["x"]) == "x y y"
+}
+
+test "a space that isn't skipped doesn't take the place of the new wrong token" {
+  expect example_avoiding("r = 'x' 'y'; %skip = ;", "x", [""]) == "xx"
+  expect example_avoiding("r = 'x'; %skip = ;", "xx", [" "]) == "xx"
+}
+
+test "every stray character is tried, and if none is left there's no example" {
+  source = "r = 'x' ANY; %token ANY = [^α-γ];"
+  expect example_avoiding(source, "x", ["", "x", "α", "β"]) == "xγ"
+  expect example_avoiding(source, "x", ["", "x", "α", "β", "γ"]) is none
+}
+
+test "a separator that was read as a token stays, or is changed if it was the wrong one" {
+  expect example_avoiding(`r = N '\n'? N 'x'; %token N = [0-9]+; %skip = ;`, "0\n0", ["", "\n"])
+    == "0\n0a"
+  expect example_avoiding("r = 'a' ('b' | ' ') 'x';", "ab", ["b", "a", " "]) == "a "
+}
+
+test "earlier tokens are kept apart if the new one would join them" {
+  expect example_avoiding("r = 'a' 'b' 'x'; %token T = 'ab' [^]; %skip = '_';", "ab", [""])
+    == "a_ba"
+}
+
 test "a point that no text reaches has no example" {
   expect examples_of("r = N N 'x'; %token N = [0-9]+; %skip = ;") == ["", "0", "(none)", "(none)"]
   expect examples_of("r = ANY*; %token ANY = [^];") == ["(none)"]

@@ -78,12 +78,18 @@ pub fn Lexer.empty_pattern(self) -> Size? { @accepted[start_state] }
 // Returns whether there's any text for which this pattern is the one that wins.
 pub fn Lexer.can_find(self, pattern: Size) -> Bool { @accepted.has(pattern) }
 
-// Returns one character for each set of characters that the patterns treat alike.
-pub fn Lexer.distinct_characters(self) -> List<Char> {
+// Returns one character for each set of characters that the patterns treat alike, leaving out
+// those that are excluded.
+pub fn Lexer.distinct_characters(self, excluded: Set<Char> = Set()) -> List<Char> {
+  // The first character that's left in a band is at its start, or just after an excluded one.
+  code_points = @alphabet.starts + excluded.map(character => Int(character) + 1)
   candidates =
-    readable_characters.char_list() + @alphabet.starts.filter_map(start => Char.of(u32(start)))
+    readable_characters.char_list() + code_points.filter_map(code_point => Char.of(u32(code_point)))
   var bands = Set<Size>()
-  candidates.filter(character => bands.add(band_of(@alphabet.starts, Int(character))))
+  candidates.filter(
+    character => not excluded.has(character)
+      and bands.add(band_of(@alphabet.starts, Int(character)))
+  )
 }
 
 // Returns a shortest text for each pattern that can be found.

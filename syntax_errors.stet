@@ -71,8 +71,8 @@ Refusal is Shown {
 // A failure point with no general sample.
 pub data Gap {
   point: Point,
-  // A short input that fails there, ready to become a sample. It's none if no such input was found,
-  // as when two tokens would always run together.
+  // A short input that fails there with the default message, ready to become a sample. It's none if
+  // no such input was found, as when two tokens would always run together.
   example: Text?,
   // The tokens that have a narrow sample's message there. They're in the order of expected tokens,
   // and then come stray characters by code point.
@@ -277,7 +277,11 @@ pub fn Parser.audit(self) -> List<Gap> {
 
   claim result.map(gap => gap.point) == @points().filter(point => not @catalog.covers(point))
   claim every gap in result {
-    if gap.example is some(text) { @machine.failure(text)?.situation.point == gap.point }
+    if gap.example is some(text) {
+      @machine.failure(text) is some(failure)
+        and failure.situation.point == gap.point
+        and not gap.explained.has(failure.situation.found)
+    }
   }
 
   claim every gap in result {
@@ -292,8 +296,9 @@ pub fn Parser.audit(self) -> List<Gap> {
   var gaps = List<Gap>()
   for point in @points() {
     if covered.has(point) { continue }
-    explained = @machine.grammar.in_order(by_point.get(point) else Set())
-    gaps.push(Gap { point, example: writer.failing_at(point), explained })
+    explained = by_point.get(point) else Set()
+    example = writer.failing_at(point, avoided: explained)
+    gaps.push(Gap { point, example, explained: @machine.grammar.in_order(explained) })
   }
 
   gaps

@@ -314,3 +314,11 @@ test "a gap gives each token once, in the order of expected tokens and then by c
     :stray('é'),
   ]
 }
+
+test "a gap's example gets no sample's message" {
+  parser = Parser(blocks, [unclosed_block])
+  gap = try gap_at(parser, unclosed_block.input)
+  expect gap.example == "if a \{ a"
+  error = try parser.check(try gap.example)
+  expect error.situation.point == gap.point and error.sample is none
+}
