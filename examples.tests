@@ -142,7 +142,15 @@ test "a point has an example if any short text reaches it" {
       for rule in ["r = {tokens} '!';", "r = {tokens};"] {
         machine = Machine("{rule} {definitions}")
         reached = machine.failure("{text}$") else continue
-        expect ExampleWriter(machine).failing_at(reached.situation.point) is not none
+        writer = ExampleWriter(machine)
+        point = reached.situation.point
+        usual = writer.failing_at(point) else panic("a point has no example")
+
+        // The text shows that a stray character can be the wrong token, if no other is left.
+        avoided = Set.of(machine.grammar.tokens + [(try machine.failure(usual)).situation.found])
+        if reached.situation.found is :stray(_) {
+          expect writer.failing_at(point, avoided) is not none
+        }
       }
     }
   }

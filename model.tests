@@ -7,8 +7,9 @@ import ./machine { Machine }
 import ./problems { GrammarError }
 import ./random_grammar { Alternatives, Item, Place, RandomGrammar, Symbol, Word, place_after }
 import ./syntax_errors { Parser, Sample }
-import ./tokens { Token }
+import ./tokens { Token, quoted }
 
+const separators = ascii_set(" _")
 const end_mark = Word { token: :end, spellings: [""] }
 
 type Model { grammar: RandomGrammar }
@@ -68,15 +69,17 @@ fn Model.can_finish(self, rule: Size) -> Bool {
 // A valid beginning of an input, with the items that are left and the tokens that can come next.
 type State { prefix: List<Word>, rest: List<Item>, next: Set<Token> = Set() }
 
-// Returns the states nearest the start, or none if a token doesn't decide what to do in one.
-fn Model.explore(self, limit: Int) -> List<State>? {
-  start: List<Item> = [
+fn Model.start(self) -> List<Item> {
+  [
     Item { symbol: :rule(0), place: @grammar.rules[0].start },
     Item { symbol: :word(end_mark), place: @grammar.rules[0].end },
   ]
+}
 
+// Returns the states nearest the start, or none if a token doesn't decide what to do in one.
+fn Model.explore(self, limit: Int) -> List<State>? {
   var queue = Deque<State>(), seen = Set<List<Item>>(), states = List<State>()
-  queue.push_back(State { prefix: [], rest: start })
+  queue.push_back(State { prefix: [], rest: @start() })
   while states.size < limit and queue.pop_front() is some(state) {
     var next = Set<Token>()
     for form in try @openings(state.rest) {
@@ -98,8 +101,40 @@ fn Model.stuck_at(self, state: State) -> Size {
   state.rest.find_where(item => not @can_be_empty(item)) else panic("the end is required")
 }
 
-// A wrong input, with the place where the model is stuck, and the rest of its situation in words.
-data Mistake { text: Text, start: Size, place: Place, details: Text }
+// Returns the position in the prefix of the word that began the innermost open rule. It derives the
+// prefix again, and notes in each `close` how many words had been read when it appeared.
+fn Model.opener(self, state: State) -> Size? {
+  var rest = @start()
+  for at, word in state.prefix {
+    form = (try @openings(rest)).first_where(form => form[0].symbol == :word(word))
+      else panic("the prefix is valid")
+    rest = form[1..].map(item => if item.symbol is :close(_) and item.place == (0, 0) {
+      Item { ..item, place: (at + 1, 0) }
+    } else {
+      item
+    })
+  }
+
+  (try rest[@stuck_at(state)..].first_where(item => item.symbol is :close(_))).place.0 - 1
+}
+
+// A wrong input, with the place where the model is stuck, and the rest of its situation, which
+// `details` has in words. `opened` is the offset at which the innermost open rule began.
+data Mistake {
+  text: Text,
+  start: Size,
+  opened: Size,
+  place: Place,
+  open_rules: List<Text>,
+  expected: Set<Token>,
+  found: Token,
+  details: Text,
+}
+
+fn Model.all_words(self) -> List<Word> {
+  stray = @grammar.vocabulary.stray
+  @grammar.words + [end_mark, Word { token: :stray(stray), spellings: ["{stray}"] }]
+}
 
 // Tries every continuation of a state, and returns the wrong ones.
 fn Model.compare(self, machine: Machine, state: State, edit rng: random.Rng) -> List<Mistake> {
@@ -109,11 +144,14 @@ fn Model.compare(self, machine: Machine, state: State, edit rng: random.Rng) -> 
     else => none
   })
 
-  var prefix = @grammar.gap(edit rng), mistakes = List<Mistake>()
-  for word in state.prefix { prefix.add(word.spell(edit rng) + @grammar.gap(edit rng)) }
+  var prefix = @grammar.gap(edit rng), starts = List<Size>(), mistakes = List<Mistake>()
+  for word in state.prefix {
+    starts.push(prefix.size)
+    prefix.add(word.spell(edit rng) + @grammar.gap(edit rng))
+  }
 
-  stray = @grammar.vocabulary.stray
-  for word in @grammar.words + [end_mark, Word { token: :stray(stray), spellings: ["{stray}"] }] {
+  opened = @opener(state).map(at => starts[at]) else prefix.size
+  for word in @all_words() {
     text = prefix + word.spell(edit rng)
     failure = machine.failure(text)
     if state.next.has(word.token) {
@@ -123,6 +161,7 @@ fn Model.compare(self, machine: Machine, state: State, edit rng: random.Rng) -> 
 
     found = failure else panic("wrong input was accepted")
     expect (found.start, found.end) == (prefix.size, text.size)
+    expect found.opened == opened
     expect found.situation.found == word.token
     expect Set.of(found.situation.expected) == state.next
     expect found.situation.expected.size == state.next.size
@@ -130,7 +169,16 @@ fn Model.compare(self, machine: Machine, state: State, edit rng: random.Rng) -> 
     expect found.situation.open_rules == open_rules
 
     details = "{open_rules} {state.next.map(token => "{token}").sorted()} {word.token}"
-    mistakes.push(Mistake { text, start: prefix.size, place: state.rest[stuck].place, details })
+    mistakes.push(Mistake {
+      text,
+      start: prefix.size,
+      opened,
+      place: state.rest[stuck].place,
+      open_rules,
+      expected: state.next,
+      found: word.token,
+      details,
+    })
   }
 
   mistakes
@@ -333,4 +381,155 @@ test "on random grammars, a message stays at the place where it was taught" {
   }
 
   expect conflicts > 100 and lent > 1000 and unexplained > 1000
+}
+
+// An accepted sample, with the mistake that it was made from and the tokens that it lists.
+data Lesson { sample: Sample, mistake: Mistake, listed: List<Token> }
+
+fn Lesson.speaks_for(self, place: Place, token: Token) -> Bool {
+  @mistake.place == place and (@sample.scope == :general or (@listed + [@mistake.found]).has(token))
+}
+
+// Narrows the lessons down, by one of README.md's steps at a time.
+fn choose(lessons: [Lesson], mistake: Mistake) -> Lesson? {
+  var left = lessons.filter(lesson => lesson.speaks_for(mistake.place, mistake.found))
+  prefer(edit left, lesson => Int(lesson.mistake.details == mistake.details))
+  prefer(edit left, lesson => Int(lesson.mistake.found == mistake.found))
+  prefer(
+    edit left,
+    lesson => Int(lesson.mistake.found == mistake.found or lesson.listed.has(mistake.found)),
+  )
+  for depth in 1..=mistake.open_rules.size {
+    innermost = mistake.open_rules.last_items(depth)
+    prefer(edit left, lesson => Int(lesson.mistake.open_rules.last_items(depth) == innermost))
+  }
+
+  prefer(edit left, lesson => {
+    expected = lesson.mistake.expected
+    expected.intersection(mistake.expected).size - expected.union(mistake.expected).size
+  })
+
+  prefer(edit left, lesson => -lesson.mistake.open_rules.size)
+  try left.first()
+}
+
+fn prefer(edit lessons: List<Lesson>, score: fn(Lesson) -> Int) {
+  best = lessons.map(lesson => score(lesson)).max() else return
+  lessons.retain(lesson => score(lesson) == best)
+}
+
+// Tries to add some samples, most of them narrow, and returns those that are accepted.
+fn Model.teach(
+  self,
+  edit parser: Parser,
+  mistakes: [Mistake],
+  edit rng: random.Rng,
+) -> List<Lesson> {
+  words = @all_words()
+  var lessons = List<Lesson>()
+  for _ in 0..12 {
+    mistake = mistakes[rng.below(mistakes.size)]
+    listed = List.filled_by(rng.below(4), _ => words[rng.below(words.size)])
+    entries = listed.map(word => word.spell(edit rng))
+    is_general = rng.below(5) == 0
+    sample = Sample {
+      input: mistake.text,
+      message: "{rng.below(2)}: <found> in <opened>",
+      scope: if is_general { :general } else { :narrow(entries) },
+    }
+
+    twin = lessons.first_where(
+      lesson => lesson.mistake.place == mistake.place and lesson.mistake.details == mistake.details
+    )
+    if twin is some(earlier) and earlier.sample.message != sample.message {
+      expect parser.add(sample) fails :conflict(_)
+    } else {
+      parser.add(sample)
+      lessons.push(Lesson {
+        sample,
+        mistake,
+        listed: if is_general { [] } else { listed.map(word => word.token) },
+      })
+    }
+  }
+
+  lessons
+}
+
+test "on random grammars, narrow samples and blanks give the messages that the model does" {
+  set_time_limit(120s)
+  var tally = Map<Text, Int>()
+  for seed in 0..2000 {
+    model = Model(seed)
+    var parser = Parser(model.grammar.source) catch _ { continue }
+    var rng = random.new(seed)
+    mistakes = model.mistakes(Machine(model.grammar.source), edit rng)
+    lessons = model.teach(edit parser, mistakes, edit rng)
+    for mistake in mistakes {
+      error = try parser.check(mistake.text)
+      lesson = choose(lessons, mistake) else {
+        expect error.sample is none and error.message == "{error.situation}"
+        tally.increment("default")
+        continue
+      }
+
+      found = match mistake.found {
+        :stray(_) | :end => "{mistake.found}"
+        else => quoted(mistake.text[mistake.start..])
+      }
+
+      (line, column) = place_after(mistake.text[..mistake.opened])
+      expect error.sample == lesson.sample
+      expect error.message == "{lesson.sample.message[..1]}: {found} in {line}:{column}"
+      tally.increment(
+        if lesson.mistake.found == mistake.found {
+          "found"
+        } else if lesson.listed.has(mistake.found) {
+          "listed"
+        } else {
+          "general"
+        }
+      )
+    }
+  }
+
+  expect tally.size == 4 and tally.all((_, count) => count > 1000)
+}
+
+test "on random grammars, a gap gives the tokens that have a message, and an example that has none" {
+  set_time_limit(120s)
+  var changed = 0
+  for seed in 0..2000 {
+    model = Model(seed)
+    var parser = Parser(model.grammar.source) catch _ { continue }
+    var rng = random.new(seed)
+    before = parser.audit()
+    lessons =
+      model.teach(edit parser, model.mistakes(Machine(model.grammar.source), edit rng), edit rng)
+    covered =
+      lessons.filter(lesson => lesson.sample.scope == :general).map(lesson => lesson.mistake.place)
+    open = before.filter(gap => not covered.has((gap.point.line, gap.point.column)))
+    gaps = parser.audit()
+    expect gaps.map(gap => gap.point) == open.map(gap => gap.point)
+
+    // The model's words have the named tokens first.
+    tokens = model.all_words().map(word => word.token).sorted_by(token => token is not :literal(_))
+    for at, gap in gaps {
+      place = (gap.point.line, gap.point.column)
+      expect gap.explained
+        == tokens.filter(token => lessons.any(lesson => lesson.speaks_for(place, token)))
+
+      (usual, example) = (try open[at].example, try gap.example)
+      (usual_error, error) = (try parser.check(usual), try parser.check(example))
+      expect error.situation.point == gap.point and error.sample is none
+      if usual_error.sample is none {
+        expect example == usual
+      } else {
+        expect example.starts_with(usual[..usual_error.start].trim_end_chars(separators))
+        changed += 1
+      }
+    }
+  }
+
+  expect changed > 250
 }
