@@ -45,11 +45,7 @@ pub fn ExampleWriter.new(machine: Machine) -> ExampleWriter {
 
 // Returns an input that fails at the point, with a wrong token that isn't one of those to avoid.
 pub fn ExampleWriter.failing_at(self, point: Point, avoided: Set<Token> = Set()) -> Text? {
-  claim if result is some(text) {
-    @machine.failure(text) is some(failure)
-      and failure.situation.point == point
-      and not avoided.has(failure.situation.found)
-  }
+  claim if result is some(text) { @fails_avoiding(text, point, avoided) }
 
   node = try @nodes.get(point)
   words = try @spell(@nodes_before(node))
@@ -61,6 +57,17 @@ pub fn ExampleWriter.failing_at(self, point: Point, avoided: Set<Token> = Set())
   failure = @machine.failure(usual) else panic("an example fails")
   if not avoided.has(failure.situation.found) { return usual }
   @change_wrong_token(usual, words, failure.situation, avoided)
+}
+
+pub spec fn ExampleWriter.fails_avoiding(
+  self,
+  text: Str,
+  point: Point,
+  avoided: Set<Token>,
+) -> Bool {
+  @machine.failure(text) is some(failure)
+    and failure.situation.point == point
+    and not avoided.has(failure.situation.found)
 }
 
 // The tokens are chosen from the grammar, but their spellings may run together, so each candidate
@@ -97,6 +104,8 @@ fn ExampleWriter.change_wrong_token(
   stuck: Situation,
   avoided: Set<Token>,
 ) -> Text? {
+  claim if result is some(text) { @fails_avoiding(text, stuck.point, avoided) }
+
   var consumed_to = 0
   _ = @machine.run(usual, event => if event is :consumed(lexeme) { consumed_to = lexeme.end })
   endings = @words_except(avoided.union(Set.of(stuck.expected)))
@@ -125,6 +134,8 @@ fn ExampleWriter.ends_wrongly(self, text: Str, point: Point, token: Token) -> Bo
 
 // Returns short spellings of every other kind of token, with the stray characters last.
 fn ExampleWriter.words_except(self, excluded: Set<Token>) -> List<(Text, Token)> {
+  claim every word in result { not excluded.has(word.1) }
+
   strays = Set.of(excluded.filter_map(token => if token is :stray(character) {
     some(character)
   } else {

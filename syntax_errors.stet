@@ -322,3 +322,13 @@ pub proof fn audit_lists_every_unexplained_error(parser: Parser, text: Str) {
     )
   }
 }
+
+// Nor does the audit offer an example that's already explained.
+pub proof fn examples_are_unexplained(parser: Parser, at: Size) {
+  claim if parser.audit() returns gaps
+      and gaps.get(at) is some(gap)
+      and gap.example is some(text)
+      and parser.check(text) returns error {
+    error?.situation.point == gap.point and error?.sample is none
+  }
+}
