@@ -14,12 +14,28 @@ const grammar = """
   """
 
 const samples: List<Sample> = [
+  // A general sample speaks for every mistake at its point.
   Sample { input: "buy milk", message: "end the entry with a semicolon" },
-  Sample { input: "buy milk eggs;", message: "put a comma between items" },
-  Sample { input: "buy milk 6;", message: "an amount goes before its item, as in 6 eggs" },
   Sample { input: "buy milk, ;", message: "there's no item after the last comma" },
-  Sample { input: "at market \{ buy milk;", message: "close the shop's list with }" },
-  Sample { input: "milk;", message: "an entry begins with buy or at" },
+  Sample { input: "milk;", message: "an entry begins with buy or at, not <found>" },
+
+  // A narrow one speaks for the kind of token that it found, and for those that it lists.
+  Sample { input: "buy milk eggs;", message: "put a comma before <found>", scope: :narrow([]) },
+  Sample {
+    input: "buy milk 6;",
+    message: "an amount goes before its item, as in 6 eggs",
+    scope: :narrow([]),
+  },
+  Sample {
+    input: "at market \{ buy milk;",
+    message: "close the list at <opened> with }",
+    scope: :narrow([]),
+  },
+  Sample {
+    input: "at buy",
+    message: "<found> is a keyword, so it can't be a shop's <expected>",
+    scope: :narrow(["at"]),
+  },
 ]
 
 const attempts: List<Text> = [
@@ -29,6 +45,9 @@ const attempts: List<Text> = [
   "buy tea, lemons 4;",
   "at mall \{ at kiosk \{ buy gum; }",
   "buy 12;",
+  "at mall \{ gum; }",
+  "at at \{ buy gum; }",
+  "sell tea;",
 ]
 
 fn show(parser: Parser, text: Str) {
