@@ -37,6 +37,18 @@ fn large_inputs() {
   )
 }
 
+// However many blanks there are, the text is only gone over a few times.
+fn large_blanks() {
+  message = "<found> at <opened>;".repeat(10_000)
+  parser = Parser(arithmetic, [Sample { input: "let a = (1 b", message, scope: :narrow([]) }])
+  filled = "\"{"b".repeat(40)}\"... at 1:1000008;".repeat(10_000)
+  timed(
+    "20,000 blanks, for a 10 MB token in a million brackets",
+    () => parser.check("let a = {"(".repeat(1_000_000)}1 {"b".repeat(10_000_000)}")?.message
+      == filled,
+  )
+}
+
 // Each rule has its own keyword and three failure points, and may hold the next rule.
 fn large_grammar(rule_count: Size) {
   rules = List.filled_by(rule_count, n => "r{n} = 'word{n}' '(' NAME r{n + 1}? ')';")
@@ -49,6 +61,16 @@ fn large_grammar(rule_count: Size) {
 
   samples =
     gaps.map(gap => Sample { input: gap.example else panic("no example"), message: "{gap.point}" })
+  timed("audit {samples.size} narrow samples, each of which takes its gap's example", () => {
+    narrow = samples.map(sample => Sample { ..sample, scope: :narrow(["name", "last", "$"]) })
+    taught = Parser(source, narrow) catch _ { return false }
+    taught.audit().count(
+      gap => gap.example is some(text)
+        and taught.check(text) is some(error)
+        and error.sample is none
+    ) == gaps.size
+  })
+
   timed("add {samples.size} samples, and get each message back", () => {
     for sample in samples {
       parser.add(sample) catch _ { return false }
@@ -61,5 +83,6 @@ fn large_grammar(rule_count: Size) {
 
 fn main() {
   large_inputs()
+  large_blanks()
   large_grammar(1000)
 }
