@@ -14,18 +14,24 @@ const grammar = """
 
 fn main() {
   parser = Parser(grammar, [
-    Sample { input: "[1", message: "this list is never closed" },
-    Sample { input: "[1 2]", message: "put a comma between items" },
-    Sample { input: "[1,]", message: "there's no item after the last comma" },
+    Sample { input: "[1,]", message: "a comma needs an item after it, not <found>" },
+    Sample { input: "[1", message: "the list at <opened> is never closed", scope: :narrow([]) },
+    Sample { input: "[1 2]", message: "put a comma before <found>", scope: :narrow(["["]) },
   ])
 
-  if parser.check("[10, [20 30]]") is some(error) { Console.print("{error}") }
+  for text in ["[10, [20 30]]", "[10, [20", "[10; 20]"] {
+    if parser.check(text) is some(error) { Console.print("{error}") }
+  }
+
   for gap in parser.audit() { Console.print("{gap}") }
 }
 ```
 ```text
-1:10: put a comma between items
+1:10: put a comma before "30"
+1:9: the list at 1:6 is never closed
+1:4: expected "," or "]", but found the character ";"
 grammar line 1, in list: • list = "[" (item ("," item)*)? "]";  (try "")
+grammar line 1, in list: list = "[" (item ("," item)*)? • "]";  (has a message for "[", NUMBER or the end of the input)  (try "[ ,")
 grammar line 1, in list: list = "[" (item ("," item)*)? "]" • ;  (try "[ ] 0")
 ```
 demo/main.stet is a longer example. Build it with `stet build demo/main.stet -o tmp/demo`, and run `tmp/demo`, or `tmp/demo "buy tea eggs;"`.
@@ -33,23 +39,34 @@ demo/main.stet is a longer example. Build it with `stet build demo/main.stet -o 
 | Call | What it does |
 |-|-|
 | `Parser(grammar, samples)` | Reads the grammar and adds the samples. It fails with a `GrammarError`, or the first `Refusal`. |
-| `add(sample)` | Adds one sample. It fails with a `Refusal` if the input is valid, or fails identically to an earlier sample that has another message. |
+| `add(sample)` | Adds one sample. It fails with a `Refusal` if the input is valid, or else fails identically to an earlier sample that has another message as written, or else lists an entry that isn't one token. |
 | `check(text)` | Returns the first `SyntaxError`, or none. That has the `message`, the `sample` that it came from, the `situation`, and its `line`, `column`, `start` and `end`. |
 | `parse(text)` | Returns a `Tree`, or fails with that error. Its `root()` and the nodes below have `name()`, `source()`, `start()` and `children()`. |
-| `audit()` | Lists the failure points that have no message, each with a short input that fails there, if one is found. |
+| `audit()` | Lists the failure points that have no general sample. Each `Gap` has its `point`, the tokens that narrow samples have `explained` there, and an `example`, which is a short input that fails there with the default message, if one is found. |
 | `points()` | Lists all the failure points. |
 
 ## How a message is chosen
 A failure's *point* is the required item of the grammar that the parser is stuck in front of, once it has passed over everything optional. Its *situation* is that point, the rules that were open, the tokens that were expected and the kind of token that was found.
 
-Only samples that fail at the same point are considered. One with the very same situation wins. Otherwise the closest does, going by these in order:
-1. It found the same kind of token.
+A sample is *general* unless it's marked, and speaks for every failure at its point, so it's best worded generally. One with `scope: :narrow([…])` speaks there only for the kind of token that it found, and for any that it lists. Each entry in the list is one token with nothing around it, read as input is: `"let"` is that keyword, `"x"` any NAME, `"$"` that stray character, and `""` the end of the input.
+
+Only samples that fail at the same point and speak for the token found are considered. The earliest with the very same situation wins. Otherwise the closest does, going by these in order:
+1. It found the same kind of token, or failing that, it lists it.
 2. It shares more open rules, counting from the innermost.
 3. Its expected tokens differ less, counting each token that only one of the two expects.
 4. It has fewer other open rules.
 5. It was added earlier.
 
-So a point's only sample speaks for every failure there, and is best worded generally. At a point with no sample, the message is like `expected "," or "]", but found NUMBER`.
+If no sample speaks, the error has the default message, such as `expected "," or "]", but found NUMBER`.
+
+## Blanks
+In any sample's message, these are filled in from the failure that's being reported. Everything else stays as written, and the error's `sample` keeps its message unfilled.
+
+| Blank | What it becomes |
+|-|-|
+| `<found>` | The token as it's spelled in the text, quoted and escaped. If it's over 40 characters, the first 40 are quoted, and `...` follows. A stray character or the end of the input reads as in the default message. |
+| `<expected>` | The expected tokens, as in the default message. |
+| `<opened>` | The `line:column` of the first token of the innermost open rule, or the error's own if no rule is open. |
 
 ## Writing a grammar
 | Write | For |
@@ -66,30 +83,31 @@ The longest token wins. In a tie, a quoted token beats a named one, an earlier n
 
 A grammar is refused, with a line and a column, if it's left-recursive or one token doesn't decide each step. So is one with a rule that's unused or can never finish, or a token that's empty or can never be found.
 
-Checking takes time in proportion to the text, about 60 ms for 10 MB, and input may nest to any depth, at about 60 bytes of memory for each open rule. Grammars are trusted: a contrived pattern can take exponential time to read, and contrived rules that match nothing can make `parse` build an exponentially large tree.
+Checking takes time in proportion to the text, about 60 ms for 10 MB, and input may nest to any depth, at about 70 bytes of memory for each open rule. Grammars are trusted: a contrived pattern can take exponential time to read, and contrived rules that match nothing can make `parse` build an exponentially large tree.
 
 ## What's proved
 These hold for every grammar, list of samples and text, in calls that return:
-- Every accepted sample gets its own message back from `check`, whatever is added later.
-- `add` refuses a sample exactly when it parses, or fails identically to an earlier one with another message. The refusal names that reason and those samples, and changes nothing. If its grammar is accepted, `Parser(…)` fails for just the same reasons.
-- An error has a sample's message exactly when an accepted sample fails at its point, and the message is from one that does. Any other error's message is just the description of its situation.
-- The sample that's used is the one with the same situation if there is one, and otherwise the closest at that point by the five steps above. The claim states those steps apart from the code that ranks the samples.
-- The audit lists exactly those of `points()` that have no sample, in the same order, so an error lacks a sample's message exactly when the audit lists its point.
+- Every accepted sample gets its own message back from `check`, passed through the filling of blanks, whatever is added later. What the blanks become is only tested.
+- `add` refuses a sample exactly when it parses, fails identically to an earlier one with another message, or lists an entry that isn't one token. The refusal names the first of those reasons, and the samples or the first such entry, and changes nothing. Every other sample is kept, in order. If its grammar is accepted, `Parser(…)` fails for just the same reasons.
+- An error has a sample's message exactly when an accepted sample fails at its point and speaks for its token, and the message is from one that does. So a narrow sample's is never given for a token that it neither found nor listed. Any other error's message is just the description of its situation.
+- The sample that's used is the earliest with the same situation if there is one, and otherwise the closest of those that speak, by the five steps above. The claim states those steps apart from the code that ranks the samples.
+- The audit lists exactly those of `points()` that have no general sample, in the same order, and each gap gives exactly the tokens that have a message there. So an error lacks a sample's message exactly when the audit lists its point, and that gap doesn't give its token.
 - When `parse` fails, it's with the error that `check` returns. No node of a tree ends before it starts.
 
-The proofs take the parser's own answers as given: which texts are valid, and where and in what situation the others fail. They don't show that a call ends, or that it never panics.
+The proofs take the parser's own answers as given: which texts are valid, where and in what situation the others fail, and which token an entry is, if any. They don't show that a call ends, or that it never panics.
 
 These are checked at run time, and a proof shows that the check can't be skipped:
 - No two places in a grammar are the same point, and the points are in the order of its text. That's checked whenever a grammar is read.
 - A failure is at one of `points()`.
-- An audit's example does fail at its point.
+- An audit's example does fail at its point, and gets no sample's message.
 
 These are only tested:
-- An independent model is compared with the package on 6,000 random grammars, which have groups, named tokens and `%skip`, and of which over 1,000 are accepted. It covers which grammars are refused, the rules named as unused, endless or left-recursive, which texts are valid, each failure's offsets and situation, and each point's line and column. Every point of those grammars also has to get an example, with as few tokens before the point as the model needs.
+- An independent model is compared with the package on 6,000 random grammars, which have groups, named tokens and `%skip`, and of which over 1,000 are accepted. It covers which grammars are refused, the rules named as unused, endless or left-recursive, which texts are valid, each failure's offsets and situation, where its innermost open rule began, and each point's line and column. Every point of those grammars also has to get an example, with as few tokens before the point as the model needs.
 - Some of them are given samples, to see that each message stays at the place where the model says it was taught, that errors have the right line and column, and that `parse` rejects wrong input.
+- Some are given narrow samples with blanks, to compare each error's sample and message with the model's, and the order of each gap's tokens. Each gap has to keep an example, which changes only if it would get a message.
 - Some are given rules that match nothing, to see that checking takes steps in proportion to the text.
 - Trees are compared with random derivations from those grammars.
 - With tokens that easily run together, a point has to get an example if a text of up to five characters leads to it.
 - The lexer, and its finding of empty and hidden tokens, are compared with a plain matcher.
 - Every stray character is checked to have a description of its own in ASCII.
-- Examples cover mistakes in the notation, the token and the place that a conflict names, the order of expected tokens, the wording of messages and excerpts, and that `Parser(…)` adds its samples in the order given.
+- Examples cover mistakes in the notation, the token and the place that a conflict names, the order of expected tokens, which entries are one token, each blank, and the wording of messages, gaps and excerpts.
