@@ -22,7 +22,7 @@
 - The closest sample is one that found the same kind of token, or failing that one that lists it. Next it's the one that shares the most open rules counting from the innermost, then the one whose expected tokens differ least, then the one with the fewest other open rules. A tie goes to the earlier sample.
 - When two samples conflict, `Parser(…)` fails as a whole. `add` refuses only the later one, since the earlier was accepted and has to keep its message.
 - A byte order mark isn't ignored. At the start of a text it's a stray character unless `%skip` has `"\u{feff}"`, and at the start of a grammar it's a mistake in the notation.
-- Grammars are trusted, and nothing is limited. Reading `[ab]* "a"` followed by 18 of `[ab]` takes over a second and 170 MB, and each further `[ab]` doubles that. A text of 4 million open brackets takes about 700 MB.
+- Grammars are trusted, and nothing is limited. Reading `[ab]* "a"` followed by 18 of `[ab]` takes over a second and 170 MB, and each further `[ab]` doubles that. A text of 4 million open brackets takes about 800 MB.
 - A grammar with a dangling `else` is refused, since one token of lookahead doesn't settle it.
 - Only the first error in a text is reported.
 - An error's `start` and `end` count bytes, and its column counts characters. A line ends at `\n`, and not at a lone `\r`.
