@@ -12,6 +12,8 @@ pub data Sample { input: Text, message: Text, scope: Scope = :general }
 pub type Scope = general | narrow(List<Text>)
 
 pub fn Sample.entries(self) -> [Text] {
+  claim if @scope is :narrow(listed) { result == listed } else { result.is_empty() }
+
   match @scope {
     :general => []
     :narrow(entries) => entries
