@@ -9,6 +9,8 @@ const max_found_characters = 40
 
 // The failure is the text's. Each blank is worked out once, however often the message has it.
 pub fn filled(message: Str, text: Str, failure: Failure) -> Text {
+  require text.slice(failure.start, failure.end) is not none
+
   var values = Map<Blank, Text>(), output = ""
   for index, piece in message.split_text("<") {
     (name, rest) = piece.cut('>')
