@@ -1,8 +1,7 @@
 # Notes
 
 ## Open questions about the spec
-- **What if no wrong token is left for a gap's example?** In a grammar with no stray characters, narrow samples can speak for every token that's wrong after the example's other tokens. The gap is then listed with no example, and a longer way to its point isn't looked for.
-- **May a narrow sample list a token that's never wrong at its point?** It may, since the ticket gives no reason to refuse it. The gap gives that token with the others, though no error has it.
+- **What if only some of a group's tokens are expected?** They're named as usual, and the label isn't used. The ticket doesn't make that exception, but rule 8 needs it: with `%label "a value" = NAME NUMBER "(";`, `let 5` would get `expected a value, but found NUMBER`, which offers two tokens that can't belong. It gets `expected NAME, but found NUMBER`. So a label is never shown if its tokens are never all expected together, as when one is a named token that no rule uses. Such a grammar is still accepted.
 
 ## Rules that must always hold
 1. Every sample that was accepted gets its own message back, with its blanks filled, whatever is added later.
@@ -15,6 +14,8 @@
 8. Valid input is never rejected, and wrong input is reported at the first token that can't belong, with just the tokens that could.
 9. A grammar that one token of lookahead can't parse is refused.
 10. Checking takes time in proportion to the text, at any depth.
+11. Labels change only wording. The same texts are valid, the same samples are refused, and each error has the same place and the same sample.
+12. A grammar without labels gives every answer that it did before there were labels.
 
 ## Other rules
 - A point is the required item that the parser is stuck in front of, after it has passed over everything optional. So `let x = 1` and `let x = y` both stop at the `";"` of their statement, while `(1` stops at the `")"` of another rule. Two uses of the same token or rule are two points.
@@ -34,5 +35,9 @@
 - A rule that's used in several places has one set of points, and the open rules tell its callers apart.
 - The audit works from the grammar's tokens, so it may list a point that no text reaches, as when two tokens always run together. Such a point has no example, and nor has one whose example would be over 10,000 tokens.
 - An example has the fewest tokens that reach its point, each in its shortest spelling, and one wrong token more if the point is the end of the input. They're kept apart by a space, nothing, a line break, a tab or a short text that the grammar skips: the first that works throughout, or else the first that works in each place. If that input doesn't fail at the point, there's no example, even if another text does.
-- If that example would get a narrow sample's message, its wrong token is changed to one that gets none. The grammar's tokens are tried first, and then stray characters.
+- If that example would get a narrow sample's message, its wrong token is changed to one that gets none. The grammar's tokens are tried first, and then stray characters. If narrow samples speak for all that are wrong there, the gap has no example, and a longer way to its point isn't looked for.
+- A narrow sample may list a token that's never wrong at its point. The gap gives that token with the others, though no error has it.
+- Labels are used in the default message and in `<expected>`, and nowhere else. A situation that's printed by itself, or in a conflict between samples, names each token.
+- A label is written just as it reads once its escapes are undone, even if it's blank or has a line break. Two labels are the same if they read the same, however they're quoted. A label may read like the name of a rule or a token.
+- A label's tokens are just listed, without `|`, parentheses or suffixes.
 - In a tree, a required rule that matched nothing has an empty node, which is placed at the next token.
