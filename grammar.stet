@@ -1,7 +1,7 @@
 // Turns a grammar's definitions into numbered tokens, rules and nodes, with every name looked up.
 import graph { Graph }
 import ./lexer { Lexer }
-import ./notation { Definition, Part, read_definitions }
+import ./notation { Definition, Part, read_notation }
 import ./problems { GrammarError, Problem }
 import ./tokens { Token }
 
@@ -29,7 +29,7 @@ pub type Grammar {
 }
 
 pub fn Grammar.new(source: Str) -> Grammar fails GrammarError {
-  definitions = read_definitions(source)
+  definitions = read_notation(source).definitions
   check_names(source, definitions)
   rule_definitions = definitions.filter(definition => definition.role == :rule)
   first_rule = rule_definitions.first() else fail GrammarError.at(source, 0, :no_rules)
@@ -144,7 +144,7 @@ fn check_names(source: Str, definitions: [Definition]) fails GrammarError {
 // skipped comes last, and borrows the place of `end`, which needs no pattern.
 fn token_patterns(definitions: [Definition]) -> List<(Token, List<Part>)> fails GrammarError {
   var spellings = Set<Text>(), literals = List<(Token, List<Part>)>()
-  var named = List<(Token, List<Part>)>(), skip = read_definitions(default_skip)[0].parts
+  var named = List<(Token, List<Part>)>(), skip = read_notation(default_skip).definitions[0].parts
   for definition in definitions {
     match definition.role {
       :rule => for part in definition.parts {

@@ -1,7 +1,7 @@
-import ./notation { read_definitions }
+import ./notation { read_notation }
 
 fn lexer_for(patterns: [Str]) -> Lexer {
-  Lexer(patterns.map(pattern => read_definitions("p = {pattern};")[0].parts))
+  Lexer(patterns.map(pattern => read_notation("p = {pattern};").definitions[0].parts))
 }
 
 // Lists the matches as "pattern:text", as far as the first place where there's none.

@@ -1,6 +1,7 @@
-// Reads the text of a grammar into definitions. It doesn't look up names.
+// Reads the text of a grammar into definitions and labels. It doesn't look up names.
 import scan { Scanner }
 import ./problems { GrammarError }
+import ./tokens { Token }
 
 pub const last_code_point = 0x10ffff
 
@@ -26,16 +27,30 @@ pub type Role = rule | token | skip
 // recursion. `offset` is where the definition begins, and `end` is where its semicolon is.
 pub data Definition { role: Role, name: Text, parts: List<Part>, offset: Size, end: Size }
 
+// A %label line. `offset` is where the label's opening quote is.
+pub data LabelLine { text: Text, offset: Size, members: List<Member> }
+pub data Member { token: Token, offset: Size }
+
+// Labels are kept apart, since they define no name and no token.
+pub data Notation { definitions: List<Definition> = [], labels: List<LabelLine> = [] }
+
 // A body or a pair of parentheses that is still being read.
 type Group { offset: Size, alternatives: List<Size> = [], items: List<Size> = [] }
 
 const name_bytes = ascii_set_where(byte => byte.is_letter() or byte.is_digit() or byte == '_')
 const hex_digits = ascii_set("0123456789abcdefABCDEF")
 
-pub fn read_definitions(source: Str) -> List<Definition> fails GrammarError {
-  var input = scan.new(source, scan.Comments { line: "#" }), definitions = List<Definition>()
-  while input.skip_to_token() is not none { definitions.push(read_definition(edit input)) }
-  definitions
+pub fn read_notation(source: Str) -> Notation fails GrammarError {
+  var input = scan.new(source, scan.Comments { line: "#" }), written = Notation {}
+  while input.skip_to_token() is not none {
+    if input.eat_keyword("%label", name_bytes) {
+      written.labels.push(read_label(edit input))
+    } else {
+      written.definitions.push(read_definition(edit input))
+    }
+  }
+
+  written
 }
 
 fn mistake(input: Scanner, offset: Size, message: Str) -> GrammarError {
@@ -59,6 +74,36 @@ fn read_definition(edit input: Scanner) -> Definition fails GrammarError {
 
   parts = read_body(edit input)
   Definition { role, name, parts, offset, end: input.offset() - 1 }
+}
+
+// Reads what follows %label, with its semicolon.
+fn read_label(edit input: Scanner) -> LabelLine fails GrammarError {
+  _ = input.skip_to_token()
+  offset = input.offset()
+  text = read_quoted(edit input) else fail mistake(input, offset, "expected a quoted label")
+  if not input.eat_token("=") {
+    fail mistake(input, input.offset(), "expected = after the label")
+  }
+
+  var members = List<Member>()
+  while not input.eat_token(";") { members.push(read_member(edit input)) }
+  if members.is_empty() {
+    fail mistake(input, offset, "a label needs at least one token")
+  }
+
+  LabelLine { text, offset, members }
+}
+
+fn read_member(edit input: Scanner) -> Member fails GrammarError {
+  _ = input.skip_to_token()
+  offset = input.offset()
+  if read_quoted(edit input) is some(spelling) {
+    return Member { token: :literal(spelling), offset }
+  }
+
+  name = input.eat_while(name_bytes)
+  if name.is_empty() { fail unexpected(input, "a name, a quoted text or ;") }
+  Member { token: :named(name), offset }
 }
 
 // Reads as far as the semicolon, and consumes that too.
@@ -128,16 +173,28 @@ fn read_suffixes(edit input: Scanner, edit parts: List<Part>, offset: Size) {
 
 fn read_atom(edit input: Scanner) -> Shape fails GrammarError {
   offset = input.offset()
-  if input.eat("\"") { return :literal(read_literal(edit input, "\"", offset)) }
-  if input.eat("'") { return :literal(read_literal(edit input, "'", offset)) }
+  if read_quoted(edit input) is some(spelling) { return :literal(spelling) }
   if input.eat("[") { return :class(read_class(edit input, offset)) }
 
   name = input.eat_while(name_bytes)
   if not name.is_empty() { return :name(name) }
-  fail mistake(input, offset, match input.peek_byte() {
+  fail unexpected(input, "a name, a quoted text, a [class] or one of ( ) | ;")
+}
+
+// The mistake for when what comes next can't go on with a definition.
+fn unexpected(input: Scanner, wanted: Str) -> GrammarError {
+  mistake(input, input.offset(), match input.peek_byte() {
     none | some('=') | some('%') => "a definition has to end with ;"
-    else => "expected a name, a quoted text, a [class] or one of ( ) | ;"
+    else => "expected {wanted}"
   })
+}
+
+// Returns none if no quote comes next.
+fn read_quoted(edit input: Scanner) -> Text? fails GrammarError {
+  offset = input.offset()
+  if input.eat("\"") { return read_literal(edit input, "\"", offset) }
+  if input.eat("'") { return read_literal(edit input, "'", offset) }
+  none
 }
 
 fn read_literal(edit input: Scanner, quote: Str, opened_at: Size) -> Text fails GrammarError {

@@ -1,12 +1,14 @@
-fn shapes(source: Str) -> List<Shape> { read_definitions(source)[0].parts.map(part => part.shape) }
+fn shapes(source: Str) -> List<Shape> {
+  read_notation(source).definitions[0].parts.map(part => part.shape)
+}
 
 fn complaint(source: Str) -> Text {
-  _ = read_definitions(source) catch error { return "{error.line}:{error.column} {error.problem}" }
+  _ = read_notation(source) catch error { return "{error.line}:{error.column} {error.problem}" }
   "accepted"
 }
 
 test "each definition has a role and a name, and comments are skipped" {
-  definitions = read_definitions("a = B; # note\n%token B = '#';\n%skip = ;")
+  definitions = read_notation("a = B; # note\n%token B = '#';\n%skip = ;").definitions
   expect definitions.map(each => "{each.role} {each.name} {each.offset}..{each.end}")
     == ["rule a 0..5", "token B 14..28", "skip %skip 30..38"]
 }
@@ -66,4 +68,29 @@ test "a mistake in the notation is reported where it is" {
 
 test "parentheses may nest to any depth" {
   expect shapes("r = {"(".repeat(100_000)}a{")".repeat(100_000)};") == [:name("a")]
+}
+
+test "a label is quoted like a token, and is no definition" {
+  written = read_notation("%label 'a \\\"b\\u\{e9}' = \"+\" # or\n N'\\n';r = N; %label\"c\"=r;")
+  expect written.definitions.map(definition => definition.name) == ["r"]
+  expect written.labels.map(label => (label.text, label.offset)) == [("a \"bé", 7), ("c", 52)]
+  expect written.labels[0].members == [
+    Member { token: :literal("+"), offset: 23 },
+    Member { token: :named("N"), offset: 33 },
+    Member { token: :literal("\n"), offset: 34 },
+  ]
+}
+
+test "a mistake in a label's line is reported where it is" {
+  expect complaint(each("%label x = 'a';", "%label = 'a';")) == "1:8 expected a quoted label"
+  expect complaint("%labels 'x' = 'a';") == "1:1 expected a name"
+  expect complaint("%label '' = 'a';") == "1:8 a quoted text can't be empty"
+  expect complaint("%label 'x = a;") == "1:8 this isn't closed on its line"
+  expect complaint("%label 'x' 'a';") == "1:12 expected = after the label"
+  expect complaint("%label 'x' = ;") == "1:8 a label needs at least one token"
+  expect complaint("%label 'x' = 'a' '';") == "1:18 a quoted text can't be empty"
+  expect complaint("%label 'x' = 'a' {each("| 'b'", "*", "('b')", "[b]", ", 'b'")};")
+    == "1:18 expected a name, a quoted text or ;"
+  expect complaint("%label 'x' = 'a'") == "1:17 a definition has to end with ;"
+  expect complaint("%label 'x' = 'a'\nr = 'a';") == "2:3 a definition has to end with ;"
 }
