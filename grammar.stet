@@ -1,5 +1,6 @@
 // Turns a grammar's definitions into numbered tokens, rules and nodes, with every name looked up.
 import graph { Graph }
+import ./labels { Label, resolve_labels }
 import ./lexer { Lexer }
 import ./notation { Definition, Part, read_notation }
 import ./problems { GrammarError, Problem }
@@ -21,6 +22,7 @@ pub type Grammar {
   pub readonly tokens: List<Token>,
   // Each token's position in `tokens`.
   kinds: Map<Token, Size>,
+  pub readonly labels: List<Label>,
   pub readonly rules: List<Rule>,
   // The last three are a call of the first rule, the end of the input, and those two in sequence.
   pub readonly nodes: List<Node>,
@@ -29,7 +31,8 @@ pub type Grammar {
 }
 
 pub fn Grammar.new(source: Str) -> Grammar fails GrammarError {
-  definitions = read_notation(source).definitions
+  written = read_notation(source)
+  definitions = written.definitions
   check_names(source, definitions)
   rule_definitions = definitions.filter(definition => definition.role == :rule)
   first_rule = rule_definitions.first() else fail GrammarError.at(source, 0, :no_rules)
@@ -61,6 +64,7 @@ pub fn Grammar.new(source: Str) -> Grammar fails GrammarError {
   grammar = Grammar {
     source,
     tokens: names.kinds.keys(),
+    labels: resolve_labels(source, written.labels, names.kinds),
     kinds: names.kinds,
     rules,
     nodes,

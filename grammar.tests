@@ -1,3 +1,5 @@
+import ./fixtures { labeled_sums, sum_labels, sums }
+
 fn complaint(source: Str) -> Text {
   _ = Grammar(source) catch error { return "{error.line}:{error.column} {error.problem}" }
   "accepted"
@@ -52,4 +54,45 @@ test "a token can't be found by way of the surrogates, which no text holds" {
   hidden = "2:1 the token B matches nothing that an earlier or quoted one doesn't"
   expect complaint("r = B;\n%token B = [^{every_character}];") == hidden
   expect complaint("r = A B; %token A = [{every_character}];\n%token B = [^];") == hidden
+}
+
+test "labels make no token and keep the tokens' order, wherever they stand" {
+  grammar = Grammar(each(labeled_sums, "{sum_labels}\n{sums}"))
+  expect grammar.tokens == Grammar(sums).tokens
+  expect grammar.labels.map(
+    label => "{label.text}: {label.members.map(token => "{token}").join(" ")}"
+  ) == [`an operator: "*" "+" "-"`, `a statement: "let" "if"`, `a value: NAME NUMBER "("`]
+  expect complaint(sum_labels) == "1:1 a grammar needs at least one rule"
+}
+
+fn complaint_of_line(line: Str) -> Text { complaint("{labeled_sums}\n{line}") }
+
+test "a label is refused if it's empty, has no tokens or is the same as an earlier one" {
+  expect complaint_of_line(`%label "" = ";";`) == "11:8 a quoted text can't be empty"
+  expect complaint_of_line(`%label "nothing" = ;`) == "11:8 a label needs at least one token"
+  expect complaint_of_line(each(`%label "a value" = ";";`, `%label '\u{61} value' = ";";`))
+    == `11:8 the label "a value" is defined twice`
+}
+
+test "a member has to be a quoted token that a rule uses, or a named token" {
+  unknown = "is neither a quoted token that a rule uses nor a named token"
+  member = each(`"/"`, "WORD", "expr", `"NAME"`, "let")
+  expect complaint_of_line("%label \"x\" = {member};") == "11:14 {member} {unknown}"
+  expect complaint("a = 'x'; %token N = 'n'; %skip = 'n' 'n';\n%label 'x' = 'n';")
+    == "2:14 \"n\" {unknown}"
+  expect complaint("a = 'and'; %label 'x' = C_AND; %token C_AND = '&&';") == "accepted"
+}
+
+test "a token can be a member only once" {
+  expect complaint_of_line(`%label "x" = "-";`) == `11:14 "-" already has a label`
+  expect complaint_of_line(`%label "x" = NAME;`) == "11:14 NAME already has a label"
+  expect complaint_of_line(each(`%label "x" = ";" ";";`, `%label "x" = ";" ';';`))
+    == `11:18 ";" already has a label`
+}
+
+test "a label isn't a name" {
+  expect complaint_of_line("%label '{each("expr", "NAME", "%skip")}' = ';'; %skip = ' ';")
+    == "accepted"
+  expect complaint("a = 'x' b; %label 'b' = 'x';") == "1:9 b isn't defined"
+  expect complaint("label = 'x'; %label 'label' = 'x';") == "accepted"
 }

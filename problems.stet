@@ -1,8 +1,8 @@
 // The reasons why a grammar is refused.
 import scan
-import ./tokens { Token }
+import ./tokens { Token, quoted }
 
-// Apart from `notation`, which holds a message, each Text is a name from the grammar.
+// Apart from `notation`, which holds a message, each Text is a name or a label from the grammar.
 pub type Problem =
   | notation(Text)
   | no_rules
@@ -15,6 +15,9 @@ pub type Problem =
   | left_recursion(List<Text>)
   | conflict(Text, Token)
   | ambiguous_empty(Text)
+  | repeated_label(Text)
+  | unknown_member(Token)
+  | repeated_member(Token)
 
 Problem is Shown {
   fn text(self) -> Text {
@@ -32,6 +35,10 @@ Problem is Shown {
       :conflict(name, token) =>
         "one token of lookahead isn't enough: in {name}, {token} could mean two things"
       :ambiguous_empty(name) => "this part of {name} can match nothing in more than one way"
+      :repeated_label(text) => "the label {quoted(text)} is defined twice"
+      :unknown_member(token) =>
+        "{token} is neither a quoted token that a rule uses nor a named token"
+      :repeated_member(token) => "{token} already has a label"
     }
   }
 }
