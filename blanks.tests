@@ -2,7 +2,9 @@ import ./fixtures { blocks }
 import ./machine { Machine }
 
 fn fill(message: Str, text: Str, source: Str = blocks) -> Text {
-  filled(message, text, Machine(source).failure(text) else panic("the text is valid"))
+  machine = Machine(source)
+  failure = machine.failure(text) else panic("the text is valid")
+  filled(message, text, failure, machine.grammar.labels)
 }
 
 test "<found> is the token as it's spelled, and a stray or the end as it's described" {

@@ -1,4 +1,5 @@
 // What is recorded about a failure.
+import ./labels { Label, terms }
 import ./tokens { Token }
 
 // A required item of the grammar that the parser can be stuck in front of. The line and the column
@@ -22,18 +23,27 @@ pub data Situation {
 }
 
 Situation is Shown {
-  fn text(self) -> Text { "expected {choices(@expected)}, but found {@found}" }
+  fn text(self) -> Text { default_message(self, []) }
 }
 
-// Lists tokens as in `"(", NAME or NUMBER`.
-pub fn choices(tokens: [Token]) -> Text {
+pub fn default_message(situation: Situation, labels: [Label]) -> Text {
+  "expected {expectation(situation, labels)}, but found {situation.found}"
+}
+
+// Lists what was expected, as in `";" or an operator`.
+pub fn expectation(situation: Situation, labels: [Label]) -> Text {
+  choices(terms(situation.expected, labels))
+}
+
+// Lists tokens or terms as in `"(", NAME or NUMBER`.
+pub fn choices<Item: Shown>(items: [Item]) -> Text {
   var output = ""
-  for index, token in tokens {
+  for index, item in items {
     if index > 0 {
-      output.add(if index == tokens.size - 1 { " or " } else { ", " })
+      output.add(if index == items.size - 1 { " or " } else { ", " })
     }
 
-    output.add("{token}")
+    output.add("{item}")
   }
 
   output

@@ -30,7 +30,7 @@ pub type Node = tree.Node
 
 pub data SyntaxError {
   // The sample's message with its blanks filled, or if there's no sample, what was expected and
-  // what was found.
+  // what was found. It calls expected tokens by their labels, which `situation` doesn't.
   message: Text,
   // The closest sample that fails at the same point and speaks for the token that was found.
   sample: Sample?,
@@ -193,13 +193,15 @@ pub fn Parser.add(edit self, sample: Sample) fails Refusal {
 
 // Returns the first syntax error in a text, or none if it's valid.
 pub fn Parser.check(self, text: Str) -> SyntaxError? {
+  spec labels = @machine.grammar.labels
+
   claim result?.situation == @machine.failure(text)?.situation
   claim result?.start == @machine.failure(text)?.start
     and result?.end == @machine.failure(text)?.end
   claim if result is some(error) { @points().has(error.situation.point) }
   claim if @recorded_message(text) is some(message) {
     @machine.failure(text) is some(failure)
-      and result?.message == blanks.filled(message, text, failure)
+      and result?.message == blanks.filled(message, text, failure, labels)
   }
 
   // A message comes from a sample exactly when one speaks for the token at that point.
@@ -209,7 +211,7 @@ pub fn Parser.check(self, text: Str) -> SyntaxError? {
 
   claim if result is some(error) and error.sample is some(sample) {
     @machine.failure(text) is some(failure)
-      and error.message == blanks.filled(sample.message, text, failure)
+      and error.message == blanks.filled(sample.message, text, failure, labels)
       and @samples().has(sample)
       and @machine.failure(sample.input)?.situation.point == error.situation.point
   }
@@ -223,7 +225,10 @@ pub fn Parser.check(self, text: Str) -> SyntaxError? {
   }
 
   // Without one, the message only describes the situation, and so is no other point's.
-  claim if result is some(error) and error.sample is none { error.message == "{error.situation}" }
+  claim if result is some(error) and error.sample is none {
+    error.message == situation.default_message(error.situation, labels)
+      and if labels.is_empty() { error.message == "{error.situation}" }
+  }
 
   // No sample that speaks for it is closer.
   claim if result is some(error) and error.sample is some(sample) {
@@ -237,8 +242,8 @@ pub fn Parser.check(self, text: Str) -> SyntaxError? {
   position = scan.position(text, failure.start)
   SyntaxError {
     message: match sample {
-      some(chosen) => blanks.filled(chosen.message, text, failure)
-      none => "{failure.situation}"
+      some(chosen) => blanks.filled(chosen.message, text, failure, @machine.grammar.labels)
+      none => situation.default_message(failure.situation, @machine.grammar.labels)
     },
     sample,
     situation: failure.situation,

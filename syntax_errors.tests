@@ -1,4 +1,4 @@
-import ./fixtures { blocks, statements }
+import ./fixtures { blocks, labeled_sums, statements, sum_labels, sums }
 
 const no_semicolon = Sample { input: "let a = 1", message: "end the statement with ;" }
 const extra_bracket = Sample { input: "let a = 1);", message: "this ) closes nothing" }
@@ -321,4 +321,79 @@ test "a gap's example gets no sample's message" {
   expect gap.example == "if a \{ a"
   error = try parser.check(try gap.example)
   expect error.situation.point == gap.point and error.sample is none
+}
+
+test "a label stands where the first of its tokens would have, wherever it's defined" {
+  parser = Parser(each(labeled_sums, "{sum_labels}\n{sums}"))
+  expect report(parser, "let a = 1")
+    == `1:10: expected ";" or an operator, but found the end of the input`
+  expect report(parser, "if a let") == `1:6: expected "{" or an operator, but found "let"`
+  expect report(parser, "let a = (1;") == `1:11: expected an operator or ")", but found ";"`
+}
+
+test "the token that was found keeps its own name" {
+  parser = Parser(labeled_sums)
+  expect report(parser, "x = 1;")
+    == "1:1: expected a statement or the end of the input, but found NAME"
+  expect report(parser, "if a \{ +") == `1:8: expected a statement or "}", but found "+"`
+}
+
+test "a situation keeps the tokens that a label stands for" {
+  parser = Parser(labeled_sums)
+  error = try parser.check("let a = 1 + ;")
+  expect "{error}" == `1:13: expected a value, but found ";"`
+  expect error.situation.expected == [:literal("("), :named("NAME"), :named("NUMBER")]
+  expect "{error.situation}" == `expected "(", NAME or NUMBER, but found ";"`
+  expect parser.parse("let a = 1 + ;") fails error
+  expect report(parser, "let a 5") == `1:7: expected "=", but found NUMBER`
+}
+
+test "a label isn't used where it would offer a token that can't come next" {
+  expect report(Parser(labeled_sums), "let 5") == "1:5: expected NAME, but found NUMBER"
+  expect report(
+    Parser(labeled_sums, [Sample { input: "let", message: "give <expected>" }]),
+    "let (",
+  ) == "1:5: give NAME"
+
+  unused = "r = 'a' | 'b'; %token C = 'c'; %label 'a letter' = 'a' 'b' C;"
+  expect report(Parser(unused), "c") == `1:1: expected "a" or "b", but found C`
+}
+
+test "commas and or go between the labels and tokens that are left" {
+  parser = Parser("r = ('a' | 'b' | 'c' | 'd' | 'e')?; %label 'x' = 'e' 'b'; %label 'y' = 'd';")
+  expect report(parser, "?")
+    == `1:1: expected "a", x, "c", y or the end of the input, but found the character "?"`
+}
+
+test "<expected> uses labels" {
+  sample = Sample { input: "let a =", message: "<expected> must follow =, not <found>" }
+  parser = Parser(labeled_sums, [sample])
+  expect report(parser, "let a =") == "1:8: a value must follow =, not the end of the input"
+  expect report(parser, "let b = *") == `1:9: a value must follow =, not "*"`
+}
+
+test "a label is written as it reads, and isn't searched for blanks" {
+  source = `r = 'a'; %label "\"<found>\" \u{e9}" = 'a';`
+  expect report(Parser(source), "") == `1:1: expected "<found>" é, but found the end of the input`
+  expect report(Parser(source, [Sample { input: "", message: "<expected>" }]), "")
+    == `1:1: "<found>" é`
+}
+
+test "a gap names its tokens, though they have a label" {
+  sample = narrow("let a = +", "<found> needs <expected> before it", ["-", "*"])
+  parser = Parser(labeled_sums, [sample])
+  expect report(parser, "let b = -") == `1:9: "-" needs a value before it`
+  expect parser.audit().size == 11 and parser.audit().map(gap => gap.point) == parser.points()
+  gap = try gap_at(parser, sample.input)
+  expect "{gap}" == "{gap.point}" + `  (has a message for "+", "-" or "*")  (try "let a =")`
+}
+
+test "a conflict is refused in the same words, with labels or without" {
+  samples = ["one", "two"].map(message => Sample { input: "let a =", message })
+  _ = Parser(each(sums, labeled_sums), samples) catch refusal {
+    expect "{refusal}".contains(`fail identically (expected "(", NAME or NUMBER, but found the end`)
+    return
+  }
+
+  panic("the samples were accepted")
 }
