@@ -5,8 +5,10 @@ import ./examples { ExampleWriter }
 import ./fixtures { empty_rules }
 import ./machine { Machine }
 import ./problems { GrammarError }
-import ./random_grammar { Alternatives, Item, Place, RandomGrammar, Symbol, Word, place_after }
-import ./syntax_errors { Parser, Sample }
+import ./random_grammar {
+  Alternatives, Group, Item, Place, RandomGrammar, Symbol, Word, place_after,
+}
+import ./syntax_errors { Parser, Sample, Situation, SyntaxError }
 import ./tokens { Token, quoted }
 
 const separators = ascii_set(" _")
@@ -532,4 +534,105 @@ test "on random grammars, a gap gives the tokens that have a message, and an exa
   }
 
   expect changed > 250
+}
+
+// Starts from the tokens' own names, and rewrites the list for one label at a time.
+fn wording(expected: [Token], labels: [Group]) -> Text {
+  var names: List<Text?> = expected.map(token => some("{token}"))
+  for (text, members) in labels {
+    places = members.filter_map(member => expected.find(member))
+    if places.size < members.size { continue }
+    for at in places {
+      names[at] = if at == places.min() { some(text) } else { none }
+    }
+  }
+
+  left = names.filter_map(name => name)
+  if left is [only] { return only }
+  "{left[..left.size - 1].join(", ")} or {left[left.size - 1]}"
+}
+
+// Labels move the points in the grammar's text, so this gives an error the point that it would have
+// without them, and leaves out its message.
+fn unworded(error: SyntaxError, parser: Parser, plain: Parser) -> SyntaxError {
+  at = parser.points().find(error.situation.point) else panic("an error is at a point")
+  SyntaxError {
+    ..error,
+    message: "",
+    situation: Situation { ..error.situation, point: plain.points()[at] },
+  }
+}
+
+// Adds a sample, and says why it's refused, if it is.
+fn verdict(edit parser: Parser, sample: Sample) -> Text {
+  parser.add(sample) catch refusal {
+    return match refusal {
+      :conflict(conflict) => "conflicts with {conflict.earlier}"
+      :valid(_) | :bad_entry(_) => "{refusal}"
+    }
+  }
+
+  "accepted"
+}
+
+test "on random grammars, labels change the wording as the model does, and nothing else" {
+  set_time_limit(120s)
+  var tally = Map<Text, Int>()
+  for seed in 0..2000 {
+    model = Model(seed)
+    var rng = random.new(seed)
+    labels = model.grammar.labels(edit rng)
+    source = model.grammar.with_labels(labels, edit rng)
+    var plain = Parser(model.grammar.source) catch _ {
+      expect Parser(source) fails GrammarError { .. }
+      continue
+    }
+
+    var labeled = Parser(source)
+    mistakes = model.mistakes(Machine(model.grammar.source), edit rng)
+
+    // What comes before a mistake is often valid.
+    texts = mistakes.flat_map(mistake => [mistake.text, copy mistake.text[..mistake.start]])
+    for _ in 0..6 {
+      sample = Sample {
+        input: texts[rng.below(texts.size)],
+        message: "{rng.below(2)}: <expected>",
+        scope: if rng.below(4) == 0 { :general } else { :narrow([texts[rng.below(texts.size)]]) },
+      }
+
+      expect verdict(edit labeled, sample) == verdict(edit plain, sample)
+    }
+
+    expect labeled.audit().map(gap => (gap.example, gap.explained))
+      == plain.audit().map(gap => (gap.example, gap.explained))
+
+    for text in texts {
+      usual = plain.check(text) else {
+        expect labeled.check(text) is none
+        tally.increment("valid")
+        continue
+      }
+
+      error = try labeled.check(text)
+      expect unworded(error, labeled, plain) == SyntaxError { ..usual, message: "" }
+
+      expected = usual.situation.expected
+      for (message, groups) in [(error.message, labels), (usual.message, List<Group>())] {
+        expect message == match usual.sample {
+          some(sample) => "{sample.message[..1]}: {wording(expected, groups)}"
+          none => "expected {wording(expected, groups)}, but found {usual.situation.found}"
+        }
+      }
+
+      tally.increment(if usual.sample is none { "default" } else { "sample" })
+      for (_, members) in labels.filter(((_, members)) => members.size > 1) {
+        count = members.count(member => expected.has(member))
+        if count > 0 {
+          tally.increment(if count == members.size { "whole" } else { "partial" })
+        }
+      }
+    }
+  }
+
+  expect tally.size == 5 and tally.all((_, count) => count > 1000)
 }

@@ -1,6 +1,6 @@
 // Makes up small grammars, each as a text for the package and as plain data for a model.
 import random
-import ./tokens { Token }
+import ./tokens { Token, quoted }
 
 // A token, and ways to spell it in an input.
 pub data Word { token: Token, spellings: List<Text> }
@@ -177,6 +177,39 @@ fn Author.write_group(edit self, depth: Int, suffix: Suffix) -> Item {
   if suffix == :once and alternatives is [[only]] { return only }
   @grammar.groups.push(alternatives)
   Item { symbol: :group(@grammar.groups.size - 1), suffix, place }
+}
+
+// A label, and the tokens that it stands for.
+pub type Group = (Text, List<Token>)
+
+// Makes up some labels, which have no token in common. Their texts are also the grammar's names.
+pub fn RandomGrammar.labels(self, edit rng: random.Rng) -> List<Group> {
+  texts = ["a thing", "r0", "NAME", "\"é\""]
+  var tokens = @words.map(word => word.token), groups = Map<Text, List<Token>>()
+  rng.shuffle(edit tokens)
+  for token in tokens {
+    if texts.get(rng.below(texts.size + 1)) is some(text) {
+      groups.get_or_insert(text, []).push(token)
+    }
+  }
+
+  groups.map((text, members) => (text, members))
+}
+
+// Returns the grammar's text with each label at the top, at the end or in front of a rule.
+pub fn RandomGrammar.with_labels(self, labels: [Group], edit rng: random.Rng) -> Text {
+  var source = copy @source
+  for (text, members) in labels {
+    at = match rng.below(3) {
+      0 => 0
+      1 => source.size
+      else => source.find_bytes("r{rng.below(@rules.size)} =") else panic("each rule is written")
+    }
+
+    source.insert(at, "%label {quoted(text)} = {members.map(token => "{token}").join(" ")};\n")
+  }
+
+  source
 }
 
 // Returns one of a word's spellings.
