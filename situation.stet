@@ -32,6 +32,8 @@ pub fn default_message(situation: Situation, labels: [Label]) -> Text {
 
 // Lists what was expected, as in `";" or an operator`.
 pub fn expectation(situation: Situation, labels: [Label]) -> Text {
+  // Looking for groups would add nearly half to the time of a short check.
+  if labels.is_empty() { return choices(situation.expected) }
   choices(terms(situation.expected, labels))
 }
 
