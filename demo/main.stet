@@ -11,6 +11,8 @@ const grammar = """
 
   %token WORD   = [a-z]+;
   %token NUMBER = [0-9]+;
+
+  %label "an entry" = "buy" "at";
   """
 
 const samples: List<Sample> = [

@@ -7,7 +7,7 @@ test "each attempt gets the message that suits its mistake" {
     "an amount goes before its item, as in 6 eggs",
     "close the list at 1:1 with }",
     `expected WORD, but found ";"`,
-    `expected "buy", "at" or "}", but found WORD`,
+    `expected an entry or "}", but found WORD`,
     `"at" is a keyword, so it can't be a shop's WORD`,
     `an entry begins with buy or at, not "sell"`,
   ]
