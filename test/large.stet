@@ -81,8 +81,27 @@ fn large_grammar(rule_count: Size) {
   })
 }
 
+// Every token is expected at once. Half of them share one label, and the rest have one each.
+fn large_labels(count: Size) {
+  shared_words = List.filled_by(count, n => "'a{n}'")
+  own_words = List.filled_by(count, n => "'b{n}'")
+  rule = "r = {(shared_words + own_words).join(" | ")};"
+  own_labels = List.filled_by(count, n => "%label 'label {n}' = 'b{n}';").join("\n")
+  source = "{rule}\n%label 'a word' = {shared_words.join(" ")};\n{own_labels}"
+  listed = List.filled_by(count - 1, n => "label {n}").join(", ")
+  message = "expected a word, {listed} or label {count - 1}, but found the end of the input"
+  timed(
+    "read {count + 1} labels for {2 * count} tokens, and word an error with all of them",
+    () => {
+      parser = Parser(source) catch _ { return false }
+      parser.check("")?.message == message
+    },
+  )
+}
+
 fn main() {
   large_inputs()
   large_blanks()
   large_grammar(1000)
+  large_labels(10_000)
 }
