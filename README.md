@@ -65,8 +65,20 @@ In any sample's message, these are filled in from the failure that's being repor
 | Blank | What it becomes |
 |-|-|
 | `<found>` | The token as it's spelled in the text, quoted and escaped. If it's over 40 characters, the first 40 are quoted, and `...` follows. A stray character or the end of the input reads as in the default message. |
-| `<expected>` | The expected tokens, as in the default message. |
+| `<expected>` | The expected tokens and labels, as in the default message. |
 | `<opened>` | The `line:column` of the first token of the innermost open rule, or the error's own if no rule is open. |
+
+## Labels
+A long list of tokens is hard to read, so a grammar can give a group of them a label:
+
+```text
+sum = NUMBER (("+" | "-" | "*") NUMBER)* ";";
+%token NUMBER = [0-9]+;
+%label "an operator" = "+" "-" "*";
+```
+Now `1 2` gets `expected an operator or ";", but found NUMBER`. In the default message and in `<expected>`, the label is written once, where the first of its tokens would have stood. That's only done if all of its tokens are expected, so a label never offers one that can't come next.
+
+Labels change only wording. The token that was found, a gap's tokens and a situation's `expected` are still the tokens themselves.
 
 ## Writing a grammar
 | Write | For |
@@ -77,11 +89,12 @@ In any sample's message, these are filled in from the failure that's being repor
 | `"let"` or `'let'` | A token that's spelled just so. The escapes are `\n \r \t \u{1f}`, and `\` before any of `\ " ' [ ] - ^`. |
 | `%token NAME = …;` | A named token. Its pattern is written like a rule, with classes such as `[a-z_]` and `[^"]`, and without names. |
 | `%skip = …;` | The pattern for what may stand between tokens. Without this line, that's whitespace. |
+| `%label "a sign" = "+" MINUS;` | A label, quoted as a token is, for one or more tokens in any order. It may stand before or after any definition, and makes no token. |
 | `# …` | A comment. |
 
 The longest token wins. In a tie, a quoted token beats a named one, an earlier named one beats a later, and any token beats `%skip`. A named token needn't be used in a rule, so `%token C_AND = "&&";` lets a sample recognize that mistake.
 
-A grammar is refused, with a line and a column, if it's left-recursive or one token doesn't decide each step. So is one with a rule that's unused or can never finish, or a token that's empty or can never be found.
+A grammar is refused, with a line and a column, if it's left-recursive or one token doesn't decide each step. So is one with a rule that's unused or can never finish, or a token that's empty or can never be found. So is one with a label that's empty, has no tokens or repeats an earlier label, or with a member that's listed a second time in any group, or is neither a named token nor a quoted one that a rule uses.
 
 Checking takes time in proportion to the text, about 60 ms for 10 MB, and input may nest to any depth, at about 70 bytes of memory for each open rule. Grammars are trusted: a contrived pattern can take exponential time to read, and contrived rules that match nothing can make `parse` build an exponentially large tree.
 
@@ -89,9 +102,11 @@ Checking takes time in proportion to the text, about 60 ms for 10 MB, and input 
 These hold for every grammar, list of samples and text, in calls that return:
 - Every accepted sample gets its own message back from `check`, passed through the filling of blanks, whatever is added later. What the blanks become is only tested.
 - `add` refuses a sample exactly when it parses, fails identically to an earlier one with another message, or lists an entry that isn't one token. The refusal names the first of those reasons, and the samples or the first such entry, and changes nothing. Every other sample is kept, in order. If its grammar is accepted, `Parser(…)` fails for just the same reasons.
-- An error has a sample's message exactly when an accepted sample fails at its point and speaks for its token, and the message is from one that does. So a narrow sample's is never given for a token that it neither found nor listed. Any other error's message is just the description of its situation.
+- An error has a sample's message exactly when an accepted sample fails at its point and speaks for its token, and the message is from one that does. So a narrow sample's is never given for a token that it neither found nor listed. Any other error's message is just the default one for its situation and the grammar's labels. Without labels, that's how the situation prints.
 - The sample that's used is the earliest with the same situation if there is one, and otherwise the closest of those that speak, by the five steps above. The claim states those steps apart from the code that ranks the samples.
 - The audit lists exactly those of `points()` that have no general sample, in the same order, and each gap gives exactly the tokens that have a message there. So an error lacks a sample's message exactly when the audit lists its point, and that gap doesn't give its token.
+- When labels are put in a list of expected tokens, what's left stands for exactly those tokens. A token gives way to one of the grammar's labels exactly when all of its group is expected. The list's order, that a label comes only once, and writing the list into a message are only tested.
+- Once `%label` lines are read, they pass their check exactly when no label is repeated, and each member is one of the grammar's tokens and is listed once. Reading them, which refuses a label that's empty or has no tokens, and the place and reason of a refusal are only tested.
 - When `parse` fails, it's with the error that `check` returns. No node of a tree ends before it starts.
 
 The proofs take the parser's own answers as given: which texts are valid, where and in what situation the others fail, and which token an entry is, if any. They don't show that a call ends, or that it never panics.
@@ -105,9 +120,10 @@ These are only tested:
 - An independent model is compared with the package on 6,000 random grammars, which have groups, named tokens and `%skip`, and of which over 1,000 are accepted. It covers which grammars are refused, the rules named as unused, endless or left-recursive, which texts are valid, each failure's offsets and situation, where its innermost open rule began, and each point's line and column. Every point of those grammars also has to get an example, with as few tokens before the point as the model needs.
 - Some of them are given samples, to see that each message stays at the place where the model says it was taught, that errors have the right line and column, and that `parse` rejects wrong input.
 - Some are given narrow samples with blanks, to compare each error's sample and message with the model's, and the order of each gap's tokens. Each gap has to keep an example, which changes only if it would get a message.
+- Some are given labels, to compare each message with the model's, and to see that labels change only wording. The same grammar without them has to accept the same texts, refuse the same samples, give each error the same place and sample, and have the same gaps.
 - Some are given rules that match nothing, to see that checking takes steps in proportion to the text.
 - Trees are compared with random derivations from those grammars.
 - With tokens that easily run together, a point has to get an example if a text of up to five characters leads to it.
 - The lexer, and its finding of empty and hidden tokens, are compared with a plain matcher.
 - Every stray character is checked to have a description of its own in ASCII.
-- Examples cover mistakes in the notation, the token and the place that a conflict names, the order of expected tokens, which entries are one token, each blank, and the wording of messages, gaps and excerpts.
+- Examples cover mistakes in the notation, the token and the place that a conflict names, the order of expected tokens, which entries are one token, each blank, each refusal of a label, and the wording of messages, gaps and excerpts.
