@@ -238,6 +238,9 @@ pub fn Parser.check(self, text: Str) -> SyntaxError? {
   }
 
   failure = try @machine.failure(text)
+
+  // Further down, this would take the longer search.
+  prove @points().has(failure.situation.point)
   sample: Sample? = @catalog.closest(failure.situation).map(at => @catalog.records[at].sample)
   position = scan.position(text, failure.start)
   SyntaxError {
