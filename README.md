@@ -99,22 +99,24 @@ A grammar is refused, with a line and a column, if it's left-recursive or one to
 Checking takes time in proportion to the text, about 60 ms for 10 MB, and input may nest to any depth, at about 70 bytes of memory for each open rule. Grammars are trusted: a contrived pattern can take exponential time to read, and contrived rules that match nothing can make `parse` build an exponentially large tree.
 
 ## What's proved
-These hold for every grammar, list of samples and text, in calls that return:
-- Every accepted sample gets its own message back from `check`, passed through the filling of blanks, whatever is added later. What the blanks become is only tested.
-- `add` refuses a sample exactly when it parses, fails identically to an earlier one with another message, or lists an entry that isn't one token. The refusal names the first of those reasons, and the samples or the first such entry, and changes nothing. Every other sample is kept, in order. If its grammar is accepted, `Parser(…)` fails for just the same reasons.
-- An error has a sample's message exactly when an accepted sample fails at its point and speaks for its token, and the message is from one that does. So a narrow sample's is never given for a token that it neither found nor listed. Any other error's message is just the default one for its situation and the grammar's labels. Without labels, that's how the situation prints.
-- The sample that's used is the earliest with the same situation if there is one, and otherwise the closest of those that speak, by the five steps above. The claim states those steps apart from the code that ranks the samples.
-- The audit lists exactly those of `points()` that have no general sample, in the same order, and each gap gives exactly the tokens that have a message there. So an error lacks a sample's message exactly when the audit lists its point, and that gap doesn't give its token.
-- When labels are put in a list of expected tokens, what's left stands for exactly those tokens. A token gives way to one of the grammar's labels exactly when all of its group is expected. The list's order, that a label comes only once, and writing the list into a message are only tested.
-- Once `%label` lines are read, they pass their check exactly when no label is repeated, and each member is one of the grammar's tokens and is listed once. Reading them, which refuses a label that's empty or has no tokens, and the place and reason of a refusal are only tested.
-- When `parse` fails, it's with the error that `check` returns. No node of a tree ends before it starts.
+The proofs are about samples, messages and the audit. **Reading a grammar and parsing a text are only tested**, so the proofs take these as given: which grammars are accepted, their tokens and each label's group, which texts are valid, where and in what situation the others fail, and which token a narrow sample's entry is. They don't show that a call ends, or that it never panics.
 
-The proofs take the parser's own answers as given: which texts are valid, where and in what situation the others fail, and which token an entry is, if any. They don't show that a call ends, or that it never panics.
+These hold for every grammar, list of samples and text:
+- Every accepted sample gets its own message back from `check`, whatever is added later. Filling in its blanks is only tested.
+- `add` refuses a sample exactly when it's valid input, fails identically to an earlier one with another message, or lists an entry that isn't one token. The refusal gives the first of those reasons, names what's at fault, and changes nothing. Every other sample is kept, in order.
+- Once its grammar is accepted, `Parser(…)` fails exactly when a sample has one of those faults. That it reports the first such sample isn't proved.
+- An error has a sample's message exactly when some sample fails at its point and speaks for its token. So a message is never borrowed from another point, and a narrow sample's is never given for a token that it neither found nor listed. Any other error gets the default message, whose wording is only tested.
+- Of the samples that speak, the one that's used is the earliest with the same situation, or else the closest by the five steps above.
+- The audit lists exactly the points that have no general sample, in the order of `points()`, and each gap gives exactly the tokens that have a message there. So an error lacks a sample's message exactly when the audit lists its point, and that gap doesn't give its token.
+- Putting labels in a list of expected tokens loses no token and adds none. A label replaces its tokens exactly when all of them are expected. The list's order, that a label comes only once, and that messages use this list are only tested.
+- The check of `%label` lines fails exactly when a label is repeated, or a member is listed twice or isn't one of the grammar's tokens. Refusing a label that's empty or has no tokens, and the place and reason of any refusal, are only tested.
+- When `parse` fails, it's with the error that `check` returns. That it fails on every wrong text is only tested.
+- No node of a tree ends before it starts.
 
-These are checked at run time, and a proof shows that the check can't be skipped:
-- No two places in a grammar are the same point, and the points are in the order of its text. That's checked whenever a grammar is read.
-- A failure is at one of `points()`.
-- An audit's example does fail at its point, and gets no sample's message.
+These are checked on every call, and a proof shows that the check can't be skipped:
+- No two places in a grammar are the same point, and the points are in the order of its text. Otherwise `Parser(…)` panics.
+- A failure is at one of `points()`. Otherwise the call panics.
+- An audit's example does fail at its point, and gets no sample's message. Otherwise it's left out.
 
 These are only tested:
 - An independent model is compared with the package on 6,000 random grammars, which have groups, named tokens and `%skip`, and of which over 1,000 are accepted. It covers which grammars are refused, the rules named as unused, endless or left-recursive, which texts are valid, each failure's offsets and situation, where its innermost open rule began, and each point's line and column. Every point of those grammars also has to get an example, with as few tokens before the point as the model needs.
@@ -126,4 +128,4 @@ These are only tested:
 - With tokens that easily run together, a point has to get an example if a text of up to five characters leads to it.
 - The lexer, and its finding of empty and hidden tokens, are compared with a plain matcher.
 - Every stray character is checked to have a description of its own in ASCII.
-- Examples cover mistakes in the notation, the token and the place that a conflict names, the order of expected tokens, which entries are one token, each blank, each refusal of a label, and the wording of messages, gaps and excerpts.
+- Hand-written cases cover mistakes in the notation, the token and the place that a conflict names, the order of expected tokens, which entries are one token, each blank, each refusal of a label, and the wording of messages, gaps and excerpts.
