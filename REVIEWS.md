@@ -8,7 +8,7 @@ All of it went through a separate program that imports the package.
 - The ticket's six cases, the first three also with the labels on top and with CRLF lines. Some 25 odd `%label` lines: comments inside, missing parts, escapes, and labels that read like a blank or a token. Near misses of the blanks, and tokens of 40 and 41 characters. README.md's example, whose output matches, and the demo.
 - 20,000 random grammars with overlapping tokens, `%skip`, non-ASCII text and labels, against a separate lexer, LL(1) check and Earley parser. They agreed on which grammars are refused, leaving out 188 with a hidden token. On 98,000 texts for the 4,101 accepted grammars, they agreed on validity, each error's place, the expected tokens and their wording. All 15,960 accepted samples got their own message back.
 - 60,000 damaged grammars, with no panic.
-- Texts of up to 15 MB, nesting 4 million deep, an unclosed string of 8 MB, and tokens that nearly match again and again. Ten times the text took about ten times as long.
+- Texts of up to 17 MB, nesting 4 million deep, an unclosed string of 8 MB, and tokens that nearly match again and again. Ten times the text took about ten times as long.
 - 500 keywords with full Unicode names (under 1 s to read or audit), 8,000 samples at one point, and 32,000 rules (2 s to read, 11 s to audit).
 
 ### For the owner to decide
