@@ -15,7 +15,8 @@
 9. A grammar that one token of lookahead can't parse is refused.
 10. Checking takes time in proportion to the text, at any depth.
 11. Labels change only wording. The same texts are valid, the same samples are refused, and each error has the same place and the same sample.
-12. A grammar without labels gives every answer that it did before there were labels.
+12. A grammar without labels gives every answer that it did before there were labels, except as rule 13 requires.
+13. A grammar is refused if `%skip` matches a run of whitespace that isn't itself one token, but holds a token with a `\n` in it.
 
 ## Other rules
 - A point is the required item that the parser is stuck in front of, after it has passed over everything optional. So `let x = 1` and `let x = y` both stop at the `";"` of their statement, while `(1` stops at the `")"` of another rule. Two uses of the same token or rule are two points.
@@ -25,6 +26,7 @@
 - A byte order mark isn't ignored. At the start of a text it's a stray character unless `%skip` has `"\u{feff}"`, and at the start of a grammar it's a mistake in the notation.
 - Grammars are trusted, and nothing is limited. Reading `[ab]* "a"` followed by 18 of `[ab]` takes over a second and 170 MB, and each further `[ab]` doubles that. A text of 4 million open brackets takes about 800 MB.
 - A grammar with a dangling `else` is refused, since one token of lookahead doesn't settle it.
+- A token that `%skip` could swallow is refused even if no rule uses it. If there are several, the refusal names one from a shortest such run.
 - Only the first error in a text is reported.
 - An error's `start` and `end` count bytes, and its column counts characters. A line ends at `\n`, and not at a lone `\r`.
 - A name in a grammar is made of ASCII letters, digits and `_`. Without `%skip`, just spaces, tabs, `\r` and `\n` are skipped.

@@ -96,6 +96,8 @@ The longest token wins. In a tie, a quoted token beats a named one, an earlier n
 
 A grammar is refused, with a line and a column, if it's left-recursive or one token doesn't decide each step. So is one with a rule that's unused or can never finish, or a token that's empty or can never be found. So is one with a label that's empty, has no tokens or repeats an earlier label, or with a member that's listed a second time in any group, or is neither a named token nor a quoted one that a rule uses.
 
+Last, a grammar is refused if `%skip` could swallow a line break: it matches a run of spaces, tabs, `\r` and `\n` that isn't itself one token, but holds a token with a `\n` in it. So where `"\n"` is a token, write `%skip = [ \t\r]+;` and not `%skip = [ \t\r\n]+;`. Only such runs are looked at. Any other match of `%skip` still wins by its length, so a comment swallows the line breaks that it matches, and a run of spaces swallows a `" "` token.
+
 Checking takes time in proportion to the text, about 60 ms for 10 MB, and input may nest to any depth, at about 70 bytes of memory for each open rule. Grammars are trusted: a contrived pattern can take exponential time to read, and contrived rules that match nothing can make `parse` build an exponentially large tree.
 
 ## What's proved
@@ -127,5 +129,6 @@ These are only tested:
 - Trees are compared with random derivations from those grammars.
 - With tokens that easily run together, a point has to get an example if a text of up to five characters leads to it.
 - The lexer, and its finding of empty and hidden tokens, are compared with a plain matcher.
+- For every two tokens and `%skip` from 16 patterns, the refusal for a line break that could be skipped is compared with a search of all short runs of whitespace.
 - Every stray character is checked to have a description of its own in ASCII.
 - Hand-written cases cover mistakes in the notation, the token and the place that a conflict names, the order of expected tokens, which entries are one token, each blank, each refusal of a label, and the wording of messages, gaps and excerpts.

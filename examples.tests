@@ -125,7 +125,7 @@ const clingy_tokens = `%token NAME = [a-z]+; %token NUMBER = [0-9]+ ('.' [0-9]+)
 
 test "a point has an example if any short text reaches it" {
   set_time_limit(120s)
-  definitions = "{clingy_tokens} %skip = {each("' '", `[ \t]+`, `'\n'+ | ' '`, "'_'")};"
+  definitions = "{clingy_tokens} %skip = {each("' '", `[ \t]+`, `'_' '\n'+ | ' '`, "'_'")};"
   reader = Machine("r = (NAME | NUMBER | DOT | ELLIPSIS | NOTE | NEWLINE | INDENT)*; {definitions}")
   var texts: List<Text> = [""], seen = Set<Text>()
   for _ in 0..5 {

@@ -28,6 +28,8 @@ pub type Grammar {
   pub readonly nodes: List<Node>,
   // Its patterns are numbered like `tokens`, but the last one matches what's skipped.
   pub readonly lexer: Lexer,
+  // Where %skip is defined, if it is.
+  skip_offset: Size?,
 }
 
 pub fn Grammar.new(source: Str) -> Grammar fails GrammarError {
@@ -69,6 +71,7 @@ pub fn Grammar.new(source: Str) -> Grammar fails GrammarError {
     rules,
     nodes,
     lexer: Lexer(patterns),
+    skip_offset: definitions.first_where(definition => definition.role == :skip)?.offset,
   }
 
   grammar.check_tokens(definitions)
@@ -202,5 +205,14 @@ fn Grammar.check_rules_are_used(self) fails GrammarError {
   is_reached = @containment().reached([@root_node()])
   if @rules.first_where(rule => not is_reached[rule.body]) is some(rule) {
     fail @error_at(rule.offset, :unused_rule(rule.name))
+  }
+}
+
+// The longest match wins, so a line break that's a token would be lost after a trailing space.
+pub fn Grammar.check_skip(self) fails GrammarError {
+  // The default skips one character at a time, which can't hold a token without being one.
+  offset = @skip_offset else return
+  if @lexer.swallowed_line_break(@end_kind()) is some(kind) {
+    fail @error_at(offset, :skipped_token(@tokens[kind]))
   }
 }

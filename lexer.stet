@@ -13,6 +13,8 @@ const surrogates = Range { low: 0xd800, high: 0xdfff }
 // Examples use the earliest of these that will do.
 const readable_characters = "abcdefghijklmnopqrstuvwxyz0123456789ABCDEFGHIJKLMNOPQRSTUVWXYZ_?@$ "
 
+const whitespace = " \t\r\n"
+
 pub type Lexer {
   alphabet: Alphabet,
   // A row for each state, with the next state for each band of the alphabet.
@@ -77,6 +79,47 @@ pub fn Lexer.empty_pattern(self) -> Size? { @accepted[start_state] }
 
 // Returns whether there's any text for which this pattern is the one that wins.
 pub fn Lexer.can_find(self, pattern: Size) -> Bool { @accepted.has(pattern) }
+
+// How much of a match inside a longer text has been read. `inside` has that match's own state, and
+// whether it has had a line break. `after` has its pattern.
+type InnerMatch = before | inside(u32, Bool) | after(Size)
+
+// Looks at the runs of whitespace for which `skip` wins. Returns another pattern that wins for a
+// part of one, if that part has a line break.
+pub fn Lexer.swallowed_line_break(self, skip: Size) -> Size? {
+  var queue = Deque<(u32, InnerMatch)>(), seen = Set<(u32, InnerMatch)>()
+  queue.push_back((start_state, :before))
+  while queue.pop_front() is some((state, inner)) {
+    if @accepted[state] == skip and inner is :after(pattern) and pattern != skip { return pattern }
+    for byte in whitespace.bytes {
+      next = @next_state(state, @alphabet.ascii_bands[byte])
+      if next == dead_state { continue }
+      for further in @advance(inner, byte) {
+        if seen.add((next, further)) { queue.push_back((next, further)) }
+      }
+    }
+  }
+
+  none
+}
+
+// Returns each way for an inner match to go on with an ASCII character. It may begin anywhere, and
+// end wherever it's whole and has had a line break.
+fn Lexer.advance(self, inner: InnerMatch, byte: u8) -> List<InnerMatch> {
+  match inner {
+    :before => @advance(:inside(start_state, false), byte) + [inner]
+    :inside(state, had_break) => {
+      next = @next_state(state, @alphabet.ascii_bands[byte])
+      has_break = had_break or byte == '\n'
+      if has_break and @accepted[next] is some(pattern) {
+        [:inside(next, has_break), :after(pattern)]
+      } else {
+        [:inside(next, has_break)]
+      }
+    }
+    :after(_) => [inner]
+  }
+}
 
 // Returns one character for each set of characters that the patterns treat alike, leaving out
 // those that are excluded.

@@ -36,6 +36,7 @@ type Task = match_node(Size) | close_rule(Size)
 pub fn Machine.new(source: Str) -> Machine fails GrammarError {
   grammar = Grammar(source)
   lookahead = Lookahead(grammar)
+  grammar.check_skip()  // Any other fault is reported first.
   lines = LineIndex(source)
   var points = Map<Size, Point>()
   for node in failure_nodes(grammar, lookahead).sorted_by(node => grammar.nodes[node].offset) {

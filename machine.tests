@@ -93,7 +93,7 @@ test "a text that's one token is read as input is" {
   expect Machine("r = 'a'; %skip = ;").sole_token(" ") == :stray(' ')
 }
 
-// Patterns for tokens and for %skip. Four characters are enough to show how any three overlap.
+// Patterns for tokens and for %skip. Five characters are enough to show how any three overlap.
 const spacing_patterns: List<Text> = [
   `'\n'`,
   `'\n' | ';'`,
@@ -113,10 +113,10 @@ const spacing_patterns: List<Text> = [
   `' ' | '#' [^\n]* '\n'`,
 ]
 
-// Returns every text of one to four spaces, tabs, carriage returns and line feeds.
+// Returns every text of one to five spaces, tabs, carriage returns and line feeds.
 fn whitespace_runs() -> List<Text> {
   var runs = List<Text>(), longest: List<Text> = [""]
-  for _ in 0..4 {
+  for _ in 0..5 {
     longest = longest.flat_map(run => " \t\r\n".char_list().map(character => "{run}{character}"))
     runs.extend(longest)
   }

@@ -18,6 +18,7 @@ pub type Problem =
   | repeated_label(Text)
   | unknown_member(Token)
   | repeated_member(Token)
+  | skipped_token(Token)
 
 Problem is Shown {
   fn text(self) -> Text {
@@ -39,6 +40,7 @@ Problem is Shown {
       :unknown_member(token) =>
         "{token} is neither a quoted token that a rule uses nor a named token"
       :repeated_member(token) => "{token} already has a label"
+      :skipped_token(token) => "the token {token} could be skipped, since %skip matches a longer run of whitespace that holds it"
     }
   }
 }
