@@ -432,3 +432,29 @@ test "a comment may still hold a line break, and a run of whitespace where none 
   expect Parser("{assignments} %skip = ' ' | '\{' [^}]* '}';").check("a = \{\n} b\n") is none
   expect Parser("{sums}\n{skip_runs}").check("let a = \r\n\n 1;") is none
 }
+
+fn examples_in(parser: Parser) -> List<Text> {
+  parser.audit().map(gap => gap.example else "(none)")
+}
+
+test "an example isn't padded with spaces that would be tokens" {
+  expect examples_in(Parser(`set = "[" (CHAR ("-" CHAR)?)+ "]"; %token CHAR = [^]; %skip = ;`))
+    == ["", "[", "[a-", "[a", "[a]a"]
+  expect examples_in(Parser(`p = "x" " " "y"; %skip = ;`)) == ["", "x", "x ", "x yx"]
+}
+
+test "an example isn't padded with spaces that would be part of a token" {
+  source = `p = "cp" SP WORD SP WORD; %token SP = " "+; %token WORD = [a-z]+; %skip = ;`
+  expect examples_in(Parser(source)) == ["", "cp", "cp ", "cp a", "cp a ", "cp a a "]
+}
+
+test "an example isn't padded when its wrong token is changed" {
+  var parser = Parser(`row = CELL "," CELL "," CELL "\n"; %token CELL = [^,\n]+; %skip = ;`)
+  expect examples_in(parser) == ["", "a", "a,", "a,a", "a,a,", "a,a,a", "a,a,a\na"]
+  parser.add(narrow("a,a", "too few cells"))
+  expect examples_in(parser)[3] == "a,a\n"
+}
+
+test "a gap keeps a padded example if nothing keeps its tokens exactly apart" {
+  expect examples_in(Parser(`r = N " "? N "x"; %token N = [0-9]+; %skip = ;`))[2] == "0 0"
+}
