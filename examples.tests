@@ -157,3 +157,94 @@ test "a point has an example if any short text reaches it" {
 
   expect seen.size > 500
 }
+
+// Named tokens, each as its pattern and its shortest spelling. Many take in a space.
+const spacious_vocabularies: List<List<(Text, Text)>> = [
+  [(`' '+`, " "), (`[a-z]+`, "a"), (`','`, ","), (`'\n'`, "\n")],
+  [(`','`, ","), (`'\n'`, "\n"), (`[^,\n]+`, "a")],
+  [(`'['`, "["), (`' '`, " "), (`[^]`, "a")],
+  [(`[0-9]+`, "0"), (`' '* ';'`, ";"), (`'\n' ' '+`, "\n "), (`'#' [^\n]*`, "#")],
+  [(`'.'`, "."), (`'...'`, "..."), (`'. '`, ". "), (`[a-z]+ ' '?`, "a")],
+]
+
+// Returns each token of a text as it's spelled there.
+fn words_in(machine: Machine, text: Str) -> List<Text> {
+  var words = List<Text>(), offset = 0, footprints = Footprints {}
+  loop {
+    lexeme = machine.lexeme_at(text, offset, edit footprints)
+    if lexeme.start == text.size { return words }
+    words.push(text[lexeme.start..lexeme.end])
+    offset = lexeme.end
+  }
+}
+
+// Tries every separator in every place, and returns the texts that read as just the words.
+fn exact_texts(machine: Machine, words: [Text]) -> List<Text> {
+  var texts: List<Text> = [words[0]]
+  for word in words[1..] {
+    texts = texts.flat_map(text => ["", " ", "\n", "\t", "_"].map(gap => "{text}{gap}{word}"))
+  }
+
+  texts.filter(text => words_in(machine, text) == words)
+}
+
+// Looks at the example for the point after the words, as each wrong token that it has is avoided in
+// turn. `shortest` has a spelling of each token.
+fn tally_examples(
+  machine: Machine,
+  words: List<Text>,
+  shortest: [Text],
+  edit tally: Map<Text, Int>,
+) {
+  writer = ExampleWriter(machine)
+  point = machine.points.values()[words.size]
+  is_last = machine.points.size == words.size + 1
+  var avoided = Set<Token>()
+  for round in 0..5 {
+    example = writer.failing_at(point, avoided)
+    read = words_in(machine, example else "")
+    var endings: List<List<Text>> = [[]], is_exact = read == words
+    if round > 0 or is_last {
+      endings = (shortest + ["!", "$"]).map(word => [word])
+      wrong = read.last() else ""
+      is_exact = read == words + [wrong] and (wrong.char_count() == 1 or shortest.has(wrong))
+    }
+
+    if not is_exact {
+      for text in endings.flat_map(ending => exact_texts(machine, words + ending)) {
+        failure = machine.failure(text) else continue
+        expect failure.situation.point != point or avoided.has(failure.situation.found)
+      }
+    }
+
+    failure = machine.failure(example else return) else panic("an example fails")
+    expect failure.situation.point == point and avoided.add(failure.situation.found)
+    tally.increment(if not is_exact { "padded" } else if round == 0 { "usual" } else { "changed" })
+  }
+}
+
+test "an example reads as just its tokens in their shortest spellings, if any separators allow it" {
+  set_time_limit(120s)
+  var tally = Map<Text, Int>()
+  for vocabulary in spacious_vocabularies {
+    shortest = vocabulary.map(((_, spelling)) => spelling)
+    definitions =
+      List.filled_by(vocabulary.size, at => "%token T{at} = {vocabulary[at].0};").join(" ")
+    var sequences: List<List<Size>> = [[]]
+    for _ in 0..3 {
+      sequences =
+        sequences.flat_map(kinds => List.filled_by(vocabulary.size, kind => kinds + [kind]))
+      for kinds in sequences {
+        names = kinds.map(kind => "T{kind}").join(" ")
+        for skip in ["", "' '", "'_'", `[ \t]+`] {
+          for rule in ["r = {names} '!';", "r = {names};"] {
+            machine = Machine("{rule} {definitions} %skip = {skip};")
+            tally_examples(machine, kinds.map(kind => shortest[kind]), shortest, edit tally)
+          }
+        }
+      }
+    }
+  }
+
+  expect tally.size == 3 and tally.all((_, count) => count > 100)
+}
