@@ -45,6 +45,8 @@ demo/main.stet is a longer example. Build it with `stet build demo/main.stet -o 
 | `audit()` | Lists the failure points that have no general sample. Each `Gap` has its `point`, the tokens that narrow samples have `explained` there, and an `example`, which is a short input that fails there with the default message, if one is found. |
 | `points()` | Lists all the failure points. |
 
+An example reads as just the tokens that it's made from, each in its shortest spelling. Where no separator keeps them exactly apart, it may have more tokens or longer spellings, though it still fails at its point. With `r = N " "? N "x"; %token N = [0-9]+; %skip = ;`, the example in front of `"x"` is `0 0`, whose space is a token.
+
 ## How a message is chosen
 A failure's *point* is the required item of the grammar that the parser is stuck in front of, once it has passed over everything optional. Its *situation* is that point, the rules that were open, the tokens that were expected and the kind of token that was found.
 
@@ -128,6 +130,7 @@ These are only tested:
 - Some are given rules that match nothing, to see that checking takes steps in proportion to the text.
 - Trees are compared with random derivations from those grammars.
 - With tokens that easily run together, a point has to get an example if a text of up to five characters leads to it.
+- With tokens that take in spaces, an example has to read as just its tokens, in their shortest spellings, if a search of five separators in every place finds such a text. That's tried for rules of up to three tokens, and again as the wrong token is changed.
 - The lexer, and its finding of empty and hidden tokens, are compared with a plain matcher.
 - For every two tokens and `%skip` from 16 patterns, the refusal for a line break that could be skipped is compared with a search of all short runs of whitespace.
 - Every stray character is checked to have a description of its own in ASCII.

@@ -51,7 +51,32 @@ pub fn ExampleWriter.failing_at(self, point: Point, avoided: Set<Token> = Set())
   words = try @spell(@nodes_before(node))
 
   // An input that just stops is wrong everywhere but at the end, which needs something extra.
-  endings = if node == @machine.grammar.end_node() { @extras() } else { [List<Text>()] }
+  is_at_end = node == @machine.grammar.end_node()
+  draft = @draft(point, words, if is_at_end { @extras() } else { [List<Text>()] }, avoided)
+  if draft is some(text) and @rest_after(words, text) is some(rest) {
+    is_exact = if is_at_end or avoided.has(:end) {
+      @is_shortest_word(rest)
+    } else {
+      rest.is_empty()
+    }
+
+    if is_exact { return text }
+  }
+
+  @exactly_failing_at(point, words, avoided) else draft
+}
+
+// Returns the first input that fails as it should, however its separators are read. One may become
+// a token or part of one, and for some points that's the only way to keep the words apart.
+fn ExampleWriter.draft(
+  self,
+  point: Point,
+  words: [Text],
+  endings: [List<Text>],
+  avoided: Set<Token>,
+) -> Text? {
+  claim if result is some(text) { @fails_avoiding(text, point, avoided) }
+
   usual = try @join_failing_at(point, words, endings)
   if avoided.is_empty() { return usual }
   failure = @machine.failure(usual) else panic("an example fails")
@@ -124,6 +149,57 @@ fn ExampleWriter.change_wrong_token(
   }
 
   none
+}
+
+// Returns an input that reads as just the words, and one wrong token more if it needs that.
+fn ExampleWriter.exactly_failing_at(
+  self,
+  point: Point,
+  words: [Text],
+  avoided: Set<Token>,
+) -> Text? {
+  claim if result is some(text) { @fails_avoiding(text, point, avoided) }
+
+  bare = try @join_exactly(words)
+  var excluded = copy avoided
+  if @machine.failure(bare)?.situation is some(stuck) {
+    if stuck.point == point and not avoided.has(stuck.found) { return bare }
+    excluded.extend(stuck.expected)
+  }
+
+  for (word, token) in @words_except(excluded) {
+    text = @join_exactly(copy words + [word]) else continue
+    if @ends_wrongly(text, point, token) { return text }
+  }
+
+  none
+}
+
+// Returns a text that reads as just the words.
+fn ExampleWriter.join_exactly(self, words: [Text]) -> Text? {
+  for separator in @separators {
+    text = words.join(separator)
+    if @rest_after(words, text) == "" { return text }
+  }
+
+  text = try @join_apart(words)
+  if @rest_after(words, text) == "" { text } else { none }
+}
+
+// If a text's first tokens are spelled just as the words are, returns it from the next token on.
+fn ExampleWriter.rest_after(self, words: [Text], text: Str) -> Str? {
+  var footprints = Footprints {}
+  var next = @machine.lexeme_at(text, 0, edit footprints)
+  for word in words {
+    if text[next.start..next.end] != word { return none }
+    next = @machine.lexeme_at(text, next.end, edit footprints)
+  }
+
+  text[next.start..]
+}
+
+fn ExampleWriter.is_shortest_word(self, word: Str) -> Bool {
+  word.char_count() == 1 or @spellings.any((_, spelling) => spelling == word)
 }
 
 // Returns whether a text fails at the point because of its last token, which is the given one.

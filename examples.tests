@@ -87,7 +87,18 @@ test "every stray character is tried, and if none is left there's no example" {
 test "a separator that was read as a token stays, or is changed if it was the wrong one" {
   expect example_avoiding(`r = N '\n'? N 'x'; %token N = [0-9]+; %skip = ;`, "0\n0", ["", "\n"])
     == "0\n0a"
-  expect example_avoiding("r = 'a' ('b' | ' ') 'x';", "ab", ["b", "a", " "]) == "a "
+  expect example_avoiding("r = N (N | ' ') 'x'; %token N = [0-9]+; %skip = ;", "0 ", ["0", " "])
+    == "0 "
+}
+
+test "a separator isn't read as a token if another keeps the words apart" {
+  expect example_avoiding("r = 'a' ('b' | ' ') 'x';", "ab", ["b", "a", " "]) == "ab"
+  expect example_avoiding("r = N (N | ' ') 'x'; %token N = [0-9]+;", "0 ", ["0", " "]) == "0\n0"
+}
+
+test "an example whose changed token is exact stays, though the usual one would be padded" {
+  source = "r = N | ';' ';'; %token N = [0-9]+; %skip = '_';"
+  expect example_avoiding(source, "0;", each([], [" "])) == "0_0"
 }
 
 test "earlier tokens are kept apart if the new one would join them" {
