@@ -458,3 +458,54 @@ test "an example isn't padded when its wrong token is changed" {
 test "a gap keeps a padded example if nothing keeps its tokens exactly apart" {
   expect examples_in(Parser(`r = N " "? N "x"; %token N = [0-9]+; %skip = ;`))[2] == "0 0"
 }
+
+const mark = "\u{feff}"
+const no_statement = Sample { input: "x = 1;", message: "a statement begins with let or if" }
+
+test "a byte order mark at the start of a text is passed over" {
+  var parser = Parser(sums, [no_statement])
+  sample = Sample { input: each("{mark}let a = 1;", "{mark}"), message: "wrong" }
+  expect parser.check(sample.input) is none
+  expect parser.add(sample) fails Refusal.valid(sample)
+  expect parser.parse(sample.input).root().start() == 3
+}
+
+test "a byte order mark takes no column, though offsets count it" {
+  parser = Parser(sums, [no_statement])
+  error = try parser.check("{mark}let 1")
+  expect "{error}" == "1:5: expected NAME, but found NUMBER" and (error.start, error.end) == (7, 8)
+  expect report(parser, mark + each("x", mark)) == "1:1: a statement begins with let or if"
+}
+
+test "a byte order mark is still a stray character anywhere else, and in a sample's list" {
+  expect report(Parser(sums), "let {mark}")
+    == "1:5: expected NAME, but found the character \"{mark}\" (U+FEFF)"
+  var parser = Parser(sums, [narrow("let 1", "bad name", [mark])])
+  expect report(parser, "let {mark}") == "1:5: bad name"
+  expect parser.add(narrow("let", "no name", ["{mark}let"])) fails :bad_entry(_)
+}
+
+test "a byte order mark that the grammar matches is read as any character is" {
+  expect report(Parser(`r = "\u{feff}" "a";`), "{mark}")
+    == `1:2: expected "a", but found the end of the input`
+  expect report(Parser(`r = "a"; %skip = "\u{feff}";`), "{mark}")
+    == `1:2: expected "a", but found the end of the input`
+
+  parser = Parser(`r = "a" | "\u{feff}b";`)
+  expect parser.parse("{mark}b").root().source() == "{mark}b"
+  expect parser.parse("{mark}a").root().source() == "a"
+}
+
+test "a byte order mark at the start of a grammar is passed over" {
+  parser = Parser(mark + sums, [Sample { ..unclosed_block, scope: :general }])
+  expect parser.points() == Parser(sums).points()
+  expect report(parser, "{mark}if b \{") == "1:7: the block at 1:6 is never closed"
+  expect complaint("{mark}r = a;") == "grammar line 1, column 5: a isn't defined"
+  expect complaint("{mark}{mark}r = 'a';") == "grammar line 1, column 1: expected a name"
+}
+
+test "a gap keeps its example if a byte order mark is the only wrong token left" {
+  any = `%token ANY = [^\u{feff}];`
+  expect examples_in(Parser("r = ANY*; {any}")) == ["{mark}{mark}"]
+  expect examples_in(Parser("r = ANY; {any}", [narrow("", "empty")]))[0] == "{mark}{mark}"
+}
