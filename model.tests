@@ -636,3 +636,46 @@ test "on random grammars, labels change the wording as the model does, and nothi
 
   expect tally.size == 5 and tally.all((_, count) => count > 1000)
 }
+
+// Returns why a grammar is refused, or else its gaps.
+fn review(source: Str) -> Text {
+  parser = Parser(source) catch error { return "{error}" }
+  "{parser.audit()}"
+}
+
+test "on random grammars, a byte order mark in front changes nothing but the offsets" {
+  set_time_limit(120s)
+  mark = "\u{feff}"
+  var tally = Map<Text, Int>()
+  for seed in 0..1000 {
+    model = Model(seed)
+    source = model.grammar.source
+    expect review(mark + source) == review(source)
+
+    var parser = Parser(source) catch _ { continue }
+    var rng = random.new(seed)
+    mistakes = model.mistakes(Machine(source), edit rng)
+    lessons = model.teach(edit parser, mistakes, edit rng)
+    marked_samples =
+      lessons.map(lesson => Sample { ..lesson.sample, input: mark + lesson.sample.input })
+    marked = Parser(mark + source, marked_samples)
+    expect marked.audit() == parser.audit()
+
+    for text in mistakes.flat_map(mistake => [mistake.text, copy mistake.text[..mistake.start]]) {
+      marked_text = mark + text
+      usual = parser.check(text) else {
+        (tree, marked_tree) = (parser.parse(text), parser.parse(marked_text))
+        expect "{marked_tree}" == "{tree}" and marked_tree.root().start() == tree.root().start() + 3
+        tally.increment("valid")
+        continue
+      }
+
+      expect parser.check(marked_text)
+        == SyntaxError { ..usual, start: usual.start + 3, end: usual.end + 3 }
+      expect marked.check(text)?.message == usual.message
+      tally.increment(if usual.line == 1 { "first line" } else { "later line" })
+    }
+  }
+
+  expect tally.size == 3 and tally.all((_, count) => count > 1000)
+}
