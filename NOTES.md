@@ -15,15 +15,17 @@
 9. A grammar that one token of lookahead can't parse is refused.
 10. Checking takes time in proportion to the text, at any depth.
 11. Labels change only wording. The same texts are valid, the same samples are refused, and each error has the same place and the same sample.
-12. A grammar without labels gives every answer that it did before there were labels, except as rule 13 requires.
+12. A grammar without labels gives every answer that it did before there were labels, except as the rules below require.
 13. A grammar is refused if `%skip` matches a run of whitespace that isn't itself one token, but holds a token with a `\n` in it.
+14. An example reads as just the tokens that it's made from, each in its shortest spelling, wherever a separator keeps them exactly apart.
+15. One byte order mark is passed over at the start of a grammar, and at the start of a text or a sample's input if it would have been a stray character. It changes nothing but a text's offsets.
 
 ## Other rules
 - A point is the required item that the parser is stuck in front of, after it has passed over everything optional. So `let x = 1` and `let x = y` both stop at the `";"` of their statement, while `(1` stops at the `")"` of another rule. Two uses of the same token or rule are two points.
 - Two samples fail identically when the point, the names of the open rules, the expected tokens and the kind of token found are all the same. How a named token is spelled doesn't count, and nor does where a rule began.
 - The closest sample is one that found the same kind of token, or failing that one that lists it. Next it's the one that shares the most open rules counting from the innermost, then the one whose expected tokens differ least, then the one with the fewest other open rules. A tie goes to the earlier sample.
 - When two samples conflict, `Parser(…)` fails as a whole. `add` refuses only the later one, since the earlier was accepted and has to keep its message.
-- A byte order mark isn't ignored. At the start of a text it's a stray character unless `%skip` has `"\u{feff}"`, and at the start of a grammar it's a mistake in the notation.
+- A byte order mark that a token or `%skip` matches takes a column, even at the start of a text. If an example's only token is a stray mark, it has a second mark in front, or failing that a separator.
 - Grammars are trusted, and nothing is limited. Reading `[ab]* "a"` followed by 18 of `[ab]` takes over a second and 170 MB, and each further `[ab]` doubles that. A text of 4 million open brackets takes about 800 MB.
 - A grammar with a dangling `else` is refused, since one token of lookahead doesn't settle it.
 - A token that `%skip` could swallow is refused even if no rule uses it. If there are several, the refusal names one from a shortest such run.

@@ -45,6 +45,8 @@ demo/main.stet is a longer example. Build it with `stet build demo/main.stet -o 
 | `audit()` | Lists the failure points that have no general sample. Each `Gap` has its `point`, the tokens that narrow samples have `explained` there, and an `example`, which is a short input that fails there with the default message, if one is found. |
 | `points()` | Lists all the failure points. |
 
+One byte order mark is passed over at the very start of a grammar, and of a text or a sample's input if it would have been a stray character there. It takes no column, though offsets count its three bytes. Any other mark is a character like the rest, including one in a narrow sample's list.
+
 An example reads as just the tokens that it's made from, each in its shortest spelling. Where no separator keeps them exactly apart, it may have more tokens or longer spellings, though it still fails at its point. With `r = N " "? N "x"; %token N = [0-9]+; %skip = ;`, the example in front of `"x"` is `0 0`, whose space is a token.
 
 ## How a message is chosen
@@ -127,6 +129,7 @@ These are only tested:
 - Some of them are given samples, to see that each message stays at the place where the model says it was taught, that errors have the right line and column, and that `parse` rejects wrong input.
 - Some are given narrow samples with blanks, to compare each error's sample and message with the model's, and the order of each gap's tokens. Each gap has to keep an example, which changes only if it would get a message.
 - Some are given labels, to compare each message with the model's, and to see that labels change only wording. The same grammar without them has to accept the same texts, refuse the same samples, give each error the same place and sample, and have the same gaps.
+- Some are given a byte order mark in front of the grammar, the samples and the texts, to see that only the offsets change.
 - Some are given rules that match nothing, to see that checking takes steps in proportion to the text.
 - Trees are compared with random derivations from those grammars.
 - With tokens that easily run together, a point has to get an example if a text of up to five characters leads to it.

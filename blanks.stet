@@ -1,5 +1,4 @@
 // Fills in the blanks of a sample's message, from the failure that's being reported.
-import scan
 import ./labels { Label }
 import ./machine { Failure }
 import ./situation { expectation }
@@ -37,7 +36,7 @@ fn Blank.value(self, text: Str, failure: Failure, labels: [Label]) -> Text {
     }
     :expected => expectation(failure.situation, labels)
     :opened => {
-      position = scan.position(text, failure.opened)
+      position = failure.position(text, failure.opened)
       "{position.line}:{position.column}"
     }
   }

@@ -3,7 +3,7 @@ import ./grammar { Grammar }
 import ./lexer { Footprints }
 import ./machine { Machine }
 import ./situation { Point, Situation }
-import ./tokens { Token }
+import ./tokens { Token, byte_order_mark }
 
 // Each rule can double the shortest input, so a small grammar can need more than memory holds.
 const max_example_tokens = 10_000
@@ -182,14 +182,20 @@ fn ExampleWriter.join_exactly(self, words: [Text]) -> Text? {
     if @rest_after(words, text) == "" { return text }
   }
 
-  text = try @join_apart(words)
-  if @rest_after(words, text) == "" { text } else { none }
+  // A stray byte order mark is only found if something comes before it, even just another one.
+  apart = try @join_apart(words)
+  for lead in ["", byte_order_mark] + @separators {
+    text = lead + apart
+    if @rest_after(words, text) == "" { return text }
+  }
+
+  none
 }
 
 // If a text's first tokens are spelled just as the words are, returns it from the next token on.
 fn ExampleWriter.rest_after(self, words: [Text], text: Str) -> Str? {
   var footprints = Footprints {}
-  var next = @machine.lexeme_at(text, 0, edit footprints)
+  var next = @machine.lexeme_at(text, @machine.origin(text), edit footprints)
   for word in words {
     if text[next.start..next.end] != word { return none }
     next = @machine.lexeme_at(text, next.end, edit footprints)

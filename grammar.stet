@@ -4,7 +4,7 @@ import ./labels { Label, resolve_labels }
 import ./lexer { Lexer }
 import ./notation { Definition, Part, read_notation }
 import ./problems { GrammarError, Problem }
-import ./tokens { Token }
+import ./tokens { Token, byte_order_mark }
 
 const default_skip = `%skip = [ \t\r\n];`
 
@@ -17,6 +17,7 @@ pub data Node { shape: Shape, rule: Size, offset: Size }
 pub data Rule { name: Text, body: Size, offset: Size }
 
 pub type Grammar {
+  // The grammar's text, after any byte order mark.
   pub readonly source: Text,
   // The literals, then the named tokens, then the end of the input.
   pub readonly tokens: List<Token>,
@@ -32,7 +33,8 @@ pub type Grammar {
   skip_offset: Size?,
 }
 
-pub fn Grammar.new(source: Str) -> Grammar fails GrammarError {
+pub fn Grammar.new(text: Str) -> Grammar fails GrammarError {
+  source = text.trim_prefix(byte_order_mark)
   written = read_notation(source)
   definitions = written.definitions
   check_names(source, definitions)

@@ -1,13 +1,13 @@
 // Runs a grammar over a text, and says in what situation it got stuck. It keeps its own stack, so
 // the text can nest to any depth.
 import bitset { BitSet }
-import scan { LineIndex }
+import scan { LineIndex, Position }
 import ./grammar { Grammar }
 import ./lexer { Footprints }
 import ./lookahead { Lookahead }
 import ./problems { GrammarError }
 import ./situation { Point, Situation }
-import ./tokens { Token }
+import ./tokens { Token, byte_order_mark }
 
 // How many bytes of a long line an excerpt shows on each side of its point.
 const excerpt_reach = 60
@@ -22,8 +22,13 @@ pub type Machine {
   claim in_text_order(@points.values())
 
 // `start` and `end` are the offsets of the token that was found. `opened` is where the innermost
-// open rule's first token starts, or `start` if no rule is open.
-pub data Failure { situation: Situation, start: Size, end: Size, opened: Size }
+// open rule's first token starts, or `start` if no rule is open. `origin` is where reading began.
+pub data Failure { situation: Situation, start: Size, end: Size, opened: Size, origin: Size }
+
+// Returns the line and the column of an offset in the text that failed.
+pub fn Failure.position(self, text: Str, offset: Size) -> Position {
+  scan.position(text[@origin..], offset - @origin)
+}
 
 // A token in the text. A stray character has a kind that's past the end of the grammar's tokens.
 pub data Lexeme { kind: Size, start: Size, end: Size } where start <= end
@@ -37,7 +42,7 @@ pub fn Machine.new(source: Str) -> Machine fails GrammarError {
   grammar = Grammar(source)
   lookahead = Lookahead(grammar)
   grammar.check_skip()  // Any other fault is reported first.
-  lines = LineIndex(source)
+  lines = LineIndex(grammar.source)
   var points = Map<Size, Point>()
   for node in failure_nodes(grammar, lookahead).sorted_by(node => grammar.nodes[node].offset) {
     points[node] = point_at(grammar, node, lines)
@@ -90,7 +95,8 @@ pub fn Machine.failure(self, text: Str) -> Failure? {
 // that match nothing, and there can be exponentially many uses of them.
 pub fn Machine.run(self, text: Str, report: fn(Event), reports_empty: Bool = false) -> Failure? {
   var footprints = Footprints {}
-  var next = @lexeme_at(text, 0, edit footprints)
+  origin = @origin(text)
+  var next = @lexeme_at(text, origin, edit footprints)
   var tasks: List<Task> = [:match_node(@grammar.end_node()), :match_node(@grammar.start_node())]
 
   // The nodes that could have taken the next token, had it been another one.
@@ -111,7 +117,7 @@ pub fn Machine.run(self, text: Str, report: fn(Event), reports_empty: Bool = fal
       if not @lookahead.can_be_empty[node] {
         situation = @situation(node, tasks, passed, @token_of(next, text))
         opened = rule_starts.last() else next.start
-        return Failure { situation, start: next.start, end: next.end, opened }
+        return Failure { situation, start: next.start, end: next.end, opened, origin }
       }
 
       if not reports_empty { continue }
@@ -147,6 +153,17 @@ pub fn Machine.run(self, text: Str, report: fn(Event), reports_empty: Bool = fal
   }
 
   none
+}
+
+// Returns where reading a text begins, which is after a byte order mark that would be a stray.
+pub fn Machine.origin(self, text: Str) -> Size {
+  if not text.starts_with(byte_order_mark) { return 0 }
+  var footprints = Footprints {}
+  if @grammar.lexer.longest_match(text, 0, edit footprints) is none {
+    byte_order_mark.size
+  } else {
+    0
+  }
 }
 
 // Returns the first token at or after an offset.

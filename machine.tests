@@ -58,7 +58,7 @@ test "a character that begins no token is found as itself" {
 }
 
 test "a character that can't be seen, or looks like another, is given its code point" {
-  expect "{stuck("\u{feff}a", "r = 'a';")}"
+  expect "{stuck(" \u{feff}a", "r = 'a';")}"
     == "expected \"a\", but found the character \"\u{feff}\" (U+FEFF)"
   expect "{stuck("a\u{37e}", "r = 'a' ';';")}"
     == "expected \";\", but found the character \"\u{37e}\" (U+037E)"

@@ -8,7 +8,6 @@
 
 pub module
 
-import scan
 import ./blanks
 import ./catalog { Catalog, Record }
 import ./examples { ExampleWriter }
@@ -35,7 +34,8 @@ pub data SyntaxError {
   // The closest sample that fails at the same point and speaks for the token that was found.
   sample: Sample?,
   situation: Situation,
-  // The byte offsets of the token that was found, and its line and column, which count from 1.
+  // The byte offsets of the token that was found, and its line and column, which count from 1. A
+  // byte order mark that was passed over counts in the offsets, but not in the column.
   start: Size,
   end: Size,
   line: Int,
@@ -242,7 +242,7 @@ pub fn Parser.check(self, text: Str) -> SyntaxError? {
   // Further down, this would take the longer search.
   prove @points().has(failure.situation.point)
   sample: Sample? = @catalog.closest(failure.situation).map(at => @catalog.records[at].sample)
-  position = scan.position(text, failure.start)
+  position = failure.position(text, failure.start)
   SyntaxError {
     message: match sample {
       some(chosen) => blanks.filled(chosen.message, text, failure, @machine.grammar.labels)

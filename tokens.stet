@@ -1,5 +1,8 @@
 // The kinds of token, as errors name them.
 
+// Some editors begin a file with this, and don't show it.
+pub const byte_order_mark = "\u{feff}"
+
 // A literal is quoted in a rule, and a named token is defined by %token. A stray is a character at
 // which no token begins.
 pub type Token = literal(Text) | named(Text) | stray(Char) | end
