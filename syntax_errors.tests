@@ -509,3 +509,37 @@ test "a gap keeps its example if a byte order mark is the only wrong token left"
   expect examples_in(Parser("r = ANY*; {any}")) == ["{mark}{mark}"]
   expect examples_in(Parser("r = ANY; {any}", [narrow("", "empty")]))[0] == "{mark}{mark}"
 }
+
+// Here a name may have capitals, so NUMBER is one.
+const mixed_case_sums = sums.replace("[a-z]+", "[A-Za-z]+")
+
+fn refusal(source: Str, entries: List<Text>) -> Text {
+  _ = Parser(source, [narrow("}", "stray <found>", entries)]) catch error { return "{error}" }
+  "accepted"
+}
+
+test "a sample is refused for listing a token's name that reads as another named token" {
+  var parser = Parser(mixed_case_sums)
+  expect parser.add(narrow("}", "stray <found>", ["NUMBER"])) fails :bad_entry(_)
+  expect report(parser, "x") == `1:1: expected "let", "if" or the end of the input, but found NAME`
+  expect refusal(mixed_case_sums, ["NUMBER"])
+    == `the sample "}" lists "NUMBER", which reads as NAME: list a spelling of the token NUMBER, and not its name`
+
+  parser.add(narrow("}", "stray <found>", ["NAME", "1"]))
+  expect report(parser, "x") == `1:1: stray "x"` and report(parser, "7") == `1:1: stray "7"`
+}
+
+test "a token's name ranks with the other bad entries" {
+  expect refusal(mixed_case_sums, ["x", "NUMBER", "a b"]) == refusal(mixed_case_sums, ["NUMBER"])
+  expect refusal(mixed_case_sums, ["x", "a b", "NUMBER"]) == refusal(mixed_case_sums, ["a b"])
+
+  var parser = Parser(mixed_case_sums, [keyword])
+  expect parser.add(narrow("let a = 1;", "wrong", ["NUMBER"])) fails :valid(_)
+  expect parser.add(narrow("let if", "other", ["NUMBER"])) fails :conflict(_)
+}
+
+test "a name may be listed if it reads as a quoted token or a stray, or is a rule's" {
+  source = "r = 'NUMBER' NAME; %token NAME = [A-Za-z]+; %token NUMBER = [0-9]+; %token _ = '-';"
+  expect refusal(source, [each("NUMBER", "_", "r")]) == "accepted"
+  expect refusal(sums, ["NUMBER"]) == `the sample "}" lists "NUMBER", which isn't exactly one token`
+}
