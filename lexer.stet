@@ -106,19 +106,18 @@ pub fn Lexer.swallowed_line_break(self, skip: Size) -> Size? {
 // Returns each way for an inner match to go on with an ASCII character. It may begin anywhere, and
 // end wherever it's whole and has had a line break.
 fn Lexer.advance(self, inner: InnerMatch, byte: u8) -> List<InnerMatch> {
-  match inner {
-    :before => @advance(:inside(start_state, false), byte) + [inner]
-    :inside(state, had_break) => {
-      next = @next_state(state, @alphabet.ascii_bands[byte])
-      has_break = had_break or byte == '\n'
-      if has_break and @accepted[next] is some(pattern) {
-        [:inside(next, has_break), :after(pattern)]
-      } else {
-        [:inside(next, has_break)]
-      }
-    }
-    :after(_) => [inner]
+  (state, had_break) = match inner {
+    :before => (u32(start_state), false)
+    :inside(reached, has_had_break) => (reached, has_had_break)
+    :after(_) => return [inner]
   }
+
+  next = @next_state(state, @alphabet.ascii_bands[byte])
+  has_break = had_break or byte == '\n'
+  var ways: List<InnerMatch> = [:inside(next, has_break)]
+  if has_break and @accepted[next] is some(pattern) { ways.push(:after(pattern)) }
+  if inner == :before { ways.push(:before) }
+  ways
 }
 
 // Returns one character for each set of characters that the patterns treat alike, leaving out
