@@ -22,7 +22,7 @@ pub type Grammar {
   // The literals, then the named tokens, then the end of the input.
   pub readonly tokens: List<Token>,
   // Each token's position in `tokens`.
-  kinds: Map<Token, Size>,
+  pub readonly kinds: Map<Token, Size>,
   pub readonly labels: List<Label>,
   pub readonly rules: List<Rule>,
   // The last three are a call of the first rule, the end of the input, and those two in sequence.

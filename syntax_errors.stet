@@ -101,6 +101,16 @@ pub type Parser { machine: Machine, catalog: Catalog }
       }
   }
 
+  // A sample that lists one named token's name never speaks for another because of it.
+  claim every record in @catalog.records {
+    every entry in record.sample.entries() {
+      if @machine.grammar.kinds.has(:named(entry))
+          and @machine.sole_token(entry) is some(:named(name)) {
+        name == entry
+      }
+    }
+  }
+
   // Samples that fail identically have one message.
   claim every record in @catalog.records {
     every other in @catalog.records {
