@@ -5,7 +5,7 @@
 
 ## Rules that must always hold
 1. Every sample that was accepted gets its own message back, with its blanks filled, whatever is added later.
-2. A sample is refused if it's valid input, or else if it fails just like an earlier sample but has another message as written, or else if it lists an entry that's neither empty nor exactly one token. No other sample is refused, and a refusal changes nothing.
+2. A sample is refused if it's valid input, or else if it fails just like an earlier sample but has another message as written, or else if it lists an entry that's neither empty nor exactly one token, or that's the name of one named token but reads as another. No other sample is refused, and a refusal changes nothing.
 3. A message is never borrowed from a different point in the grammar, and no two places in a grammar are the same point.
 4. A narrow sample's message is never given for a token that it neither found nor listed.
 5. A failure gets the message of the closest sample at its point that speaks for its token, or the default message if none does.
@@ -40,6 +40,7 @@
 - The audit works from the grammar's tokens, so it may list a point that no text reaches, as when two tokens always run together. Such a point has no example, and nor has one whose example would be over 10,000 tokens.
 - An example has the fewest tokens that reach its point, each in its shortest spelling, and one wrong token more if the point is the end of the input. They're kept apart by a space, nothing, a line break, a tab or a short text that the grammar skips: the first that works throughout, or else the first that works in each place. A separator works if the example then reads as just those tokens, so spelled. If none does, one that's read as a token or part of one will do. If that input doesn't fail at the point, there's no example, even if another text does.
 - If that example would get a narrow sample's message, its wrong token is changed to one that gets none. The grammar's tokens are tried first, and then stray characters, and one that can be kept exactly apart comes before any that can't. If narrow samples speak for all that are wrong there, the gap has no example, and a longer way to its point isn't looked for.
+- An entry that's a token's name is accepted if it reads as that token, a quoted one or a stray character. If it isn't exactly one token, it's refused just for that.
 - A narrow sample may list a token that's never wrong at its point. The gap gives that token with the others, though no error has it.
 - Labels are used in the default message and in `<expected>`, and nowhere else. A situation that's printed by itself, or in a conflict between samples, names each token.
 - A label is written just as it reads once its escapes are undone, even if it's blank or has a line break. Two labels are the same if they read the same, however they're quoted. A label may read like the name of a rule or a token.

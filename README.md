@@ -39,7 +39,7 @@ demo/main.stet is a longer example. Build it with `stet build demo/main.stet -o 
 | Call | What it does |
 |-|-|
 | `Parser(grammar, samples)` | Reads the grammar and adds the samples. It fails with a `GrammarError`, or the first `Refusal`. |
-| `add(sample)` | Adds one sample. It fails with a `Refusal` if the input is valid, or else fails identically to an earlier sample that has another message as written, or else lists an entry that isn't one token. |
+| `add(sample)` | Adds one sample. It fails with a `Refusal` if the input is valid, or else fails identically to an earlier sample that has another message as written, or else lists an entry that isn't one token, or that's the name of one named token but reads as another. |
 | `check(text)` | Returns the first `SyntaxError`, or none. That has the `message`, the `sample` that it came from, the `situation`, and its `line`, `column`, `start` and `end`. |
 | `parse(text)` | Returns a `Tree`, or fails with that error. Its `root()` and the nodes below have `name()`, `source()`, `start()` and `children()`. |
 | `audit()` | Lists the failure points that have no general sample. Each `Gap` has its `point`, the tokens that narrow samples have `explained` there, and an `example`, which is a short input that fails there with the default message, if one is found. |
@@ -52,7 +52,7 @@ An example reads as just the tokens that it's made from, each in its shortest sp
 ## How a message is chosen
 A failure's *point* is the required item of the grammar that the parser is stuck in front of, once it has passed over everything optional. Its *situation* is that point, the rules that were open, the tokens that were expected and the kind of token that was found.
 
-A sample is *general* unless it's marked, and speaks for every failure at its point, so it's best worded generally. One with `scope: :narrow([…])` speaks there only for the kind of token that it found, and for any that it lists. Each entry in the list is one token with nothing around it, read as input is: `"let"` is that keyword, `"x"` any NAME, `"$"` that stray character, and `""` the end of the input.
+A sample is *general* unless it's marked, and speaks for every failure at its point, so it's best worded generally. One with `scope: :narrow([…])` speaks there only for the kind of token that it found, and for any that it lists. Each entry in the list is one token with nothing around it, read as input is: `"let"` is that keyword, `"x"` any NAME, `"$"` that stray character, and `""` the end of the input. So list a spelling such as `"1"`, and not the name `"NUMBER"`, which is refused if it reads as a NAME. That `BadEntry` has the other token as its `read_as`.
 
 Only samples that fail at the same point and speak for the token found are considered. The earliest with the very same situation wins. Otherwise the closest does, going by these in order:
 1. It found the same kind of token, or failing that, it lists it.
@@ -109,7 +109,7 @@ The proofs are about samples, messages and the audit. **Reading a grammar and pa
 
 These hold for every grammar, list of samples and text:
 - Every accepted sample gets its own message back from `check`, whatever is added later. Filling in its blanks is only tested.
-- `add` refuses a sample exactly when it's valid input, fails identically to an earlier one with another message, or lists an entry that isn't one token. The refusal gives the first of those reasons, names what's at fault, and changes nothing. Every other sample is kept, in order.
+- `add` refuses a sample exactly when it's valid input, fails identically to an earlier one with another message, or lists a bad entry, which isn't one token, or is the name of one named token but reads as another. The refusal gives the first of those reasons, names what's at fault, and changes nothing. Every other sample is kept, in order.
 - Once its grammar is accepted, `Parser(…)` fails exactly when a sample has one of those faults. That it reports the first such sample isn't proved.
 - An error has a sample's message exactly when some sample fails at its point and speaks for its token. So a message is never borrowed from another point, and a narrow sample's is never given for a token that it neither found nor listed. Any other error gets the default message, whose wording is only tested.
 - Of the samples that speak, the one that's used is the earliest with the same situation, or else the closest by the five steps above.

@@ -52,8 +52,9 @@ pub type Refusal = valid(Sample) | conflict(Conflict) | bad_entry(BadEntry)
 // `sample` fails in the same situation as `earlier`, but has another message.
 pub data Conflict { sample: Sample, earlier: Sample, situation: Situation }
 
-// `entry` is the first in a narrow sample's list that's neither empty nor exactly one token.
-pub data BadEntry { sample: Sample, entry: Text }
+// `entry` is the first bad one in a narrow sample's list. Either it's neither empty nor exactly one
+// token, or it's the name of one named token, and `read_as` is the other that it reads as.
+pub data BadEntry { sample: Sample, entry: Text, read_as: Token? = none }
 
 Refusal is Shown {
   fn text(self) -> Text {
@@ -63,7 +64,14 @@ Refusal is Shown {
         inputs = "{tokens.quoted(earlier.input)} and {tokens.quoted(sample.input)}"
         "the samples {inputs} have different messages, but fail identically ({shared}) at {shared.point}"
       }
-      :bad_entry(BadEntry { sample, entry }) => "the sample {tokens.quoted(sample.input)} lists {tokens.quoted(entry)}, which isn't exactly one token"
+      :bad_entry(BadEntry { sample, entry, read_as }) => {
+        fault = match read_as {
+          some(token) => "reads as {token}: list a spelling of the token {entry}, and not its name"
+          none => "isn't exactly one token"
+        }
+
+        "the sample {tokens.quoted(sample.input)} lists {tokens.quoted(entry)}, which {fault}"
+      }
     }
   }
 }
@@ -127,12 +135,12 @@ pub fn Parser.new(grammar: Str, samples: [Sample] = []) -> Parser fails GrammarE
   claim if succeeds { result.samples() == samples }
   claim if succeeds { identical(result.machine, Machine(grammar)) }
 
-  // A sample is refused only if it's valid, lists something that isn't a token, or fails like
-  // another that has a different message.
+  // A sample is refused only if it's valid, has a bad entry, or fails like another that has a
+  // different message.
   claim if Machine(grammar) returns machine and fails {
     any sample in samples {
       machine.failure(sample.input) is none
-        or sample.entries().any(entry => machine.sole_token(entry) is none)
+        or sample.entries().any(entry => is_bad_entry(machine, entry, machine.sole_token(entry)))
         or any other in samples {
           other.message != sample.message
             and machine.failure(other.input)?.situation == machine.failure(sample.input)?.situation
@@ -151,8 +159,9 @@ pub fn Parser.add(edit self, sample: Sample) fails Refusal {
   spec is_valid = (old self).machine.failure(sample.input) is none
   spec has_conflict =
     (old self).recorded_message(sample.input) is some(message) and message != sample.message
-  spec first_bad =
-    sample.entries().find_where(entry => (old self).machine.sole_token(entry) is none)
+  spec first_bad = sample.entries().find_where(
+    entry => is_bad_entry((old self).machine, entry, (old self).machine.sole_token(entry))
+  )
 
   claim fails == (is_valid or has_conflict or first_bad is not none)
   claim if fails { identical(self, old self) }
@@ -180,6 +189,7 @@ pub fn Parser.add(edit self, sample: Sample) fails Refusal {
       and not has_conflict
       and first_bad is some(at)
       and sample.entries()[at] == bad.entry
+      and bad.read_as == @machine.sole_token(bad.entry)
   }
 
   // Every sample is kept, in the order in which they were added, which settles ties.
@@ -195,7 +205,14 @@ pub fn Parser.add(edit self, sample: Sample) fails Refusal {
 
   var listed = List<Token>()
   for entry in sample.entries() {
-    listed.push(@machine.sole_token(entry) else fail :bad_entry(BadEntry { sample, entry }))
+    token = @machine.sole_token(entry) else fail :bad_entry(BadEntry { sample, entry })
+
+    // The audit prints tokens by their names, so an author may well list one.
+    if token is :named(name) and name != entry and @machine.grammar.kinds.has(:named(entry)) {
+      fail :bad_entry(BadEntry { sample, entry, read_as: token })
+    }
+
+    listed.push(token)
   }
 
   @catalog.add(Record { sample, situation: failure.situation, listed })
@@ -326,6 +343,14 @@ pub fn Parser.audit(self) -> List<Gap> {
 pub spec fn Parser.recorded_message(self, text: Str) -> Text? {
   failure = try @machine.failure(text)
   @catalog.records[try @catalog.first_in(failure.situation)].sample.message
+}
+
+// Whether an entry is no token, or is the name of one named token but reads as another.
+spec fn is_bad_entry(machine: Machine, entry: Text, read_as: Token?) -> Bool {
+  read_as is none
+    or (machine.grammar.kinds.has(:named(entry))
+      and read_as is some(:named(name))
+      and name != entry)
 }
 
 // The accepted samples, in the order in which they were added.
