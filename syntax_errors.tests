@@ -543,3 +543,11 @@ test "a name may be listed if it reads as a quoted token or a stray, or is a rul
   expect refusal(source, [each("NUMBER", "_", "r")]) == "accepted"
   expect refusal(sums, ["NUMBER"]) == `the sample "}" lists "NUMBER", which isn't exactly one token`
 }
+
+test "a label can't have a token that's only there to recognize a mistake" {
+  source = "{sums}\n%token AND = '&&';\n" + `%label "an operator" = "+" "-" "*"`
+  expect complaint("{source} AND;")
+    == "grammar line 9, column 36: no rule uses AND, so it's never expected, and its label could never be shown"
+  expect report(Parser("{source};"), "let a = 1 && 2;")
+    == `1:11: expected ";" or an operator, but found AND`
+}
