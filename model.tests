@@ -679,3 +679,31 @@ test "on random grammars, a byte order mark in front changes nothing but the off
 
   expect tally.size == 3 and tally.all((_, count) => count > 1000)
 }
+
+test "on random grammars, a label is refused just at its first member that's never expected" {
+  set_time_limit(120s)
+  var tally = Map<Text, Int>()
+  for seed in 0..2000 {
+    model = Model(seed)
+    machine = Machine(model.grammar.source) catch _ { continue }
+    var rng = random.new(seed), ever_expected = Set<Token>()
+    for mistake in model.mistakes(machine, edit rng) { ever_expected.add_all(mistake.expected) }
+
+    for (text, members) in model.grammar.labels(edit rng) {
+      source = model.grammar.with_labels([(text, members)], edit rng)
+      idle = members.first_where(member => not ever_expected.has(member))
+      _ = Machine(source) catch error {
+        rest = source.lines()[error.line - 1].char_list()[error.column - 1..]
+        expect rest.map(character => "{character}").join("").starts_with("{try idle}")
+        expect "{error.problem}".starts_with("no rule uses {try idle},")
+        tally.increment("refused")
+        continue
+      }
+
+      expect idle is none
+      tally.increment("accepted")
+    }
+  }
+
+  expect tally.size == 2 and tally.all((_, count) => count > 100)
+}
