@@ -1,7 +1,7 @@
 # Notes
 
 ## Open questions about the spec
-- **What if only some of a group's tokens are expected?** They're named as usual, and the label isn't used. The ticket doesn't make that exception, but rule 8 needs it: with `%label "a value" = NAME NUMBER "(";`, `let 5` would get `expected a value, but found NUMBER`, which offers two tokens that can't belong. It gets `expected NAME, but found NUMBER`. So a label is never shown if its tokens are never all expected together, as when one is a named token that no rule uses. Such a grammar is still accepted.
+None.
 
 ## Rules that must always hold
 1. Every sample that was accepted gets its own message back, with its blanks filled, whatever is added later.
@@ -14,11 +14,13 @@
 8. Valid input is never rejected, and wrong input is reported at the first token that can't belong, with just the tokens that could.
 9. A grammar that one token of lookahead can't parse is refused.
 10. Checking takes time in proportion to the text, at any depth.
-11. Labels change only wording. The same texts are valid, the same samples are refused, and each error has the same place and the same sample.
-12. A grammar without labels gives every answer that it did before there were labels, except as the rules below require.
+11. Labels that are accepted change only wording. The same texts are valid, the same samples are refused, and each error has the same place and the same sample.
+12. A grammar without labels gives every answer that it did before there were labels, except as rules 13 to 15 and the last reason in rule 2 require.
 13. A grammar is refused if `%skip` matches a run of whitespace that isn't itself one token, but holds a token with a `\n` in it.
 14. An example reads as just the tokens that it's made from, each in its shortest spelling, wherever a separator keeps them exactly apart.
 15. One byte order mark is passed over at the start of a grammar, and at the start of a text or a sample's input if it would have been a stray character. It changes nothing but a text's offsets.
+16. A label is used only where all of its tokens are expected. A group that's partly expected is spelled out.
+17. A label is refused if a member is a named token that no rule uses.
 
 ## Other rules
 - A point is the required item that the parser is stuck in front of, after it has passed over everything optional. So `let x = 1` and `let x = y` both stop at the `";"` of their statement, while `(1` stops at the `")"` of another rule. Two uses of the same token or rule are two points.
@@ -44,5 +46,7 @@
 - A narrow sample may list a token that's never wrong at its point. The gap gives that token with the others, though no error has it.
 - Labels are used in the default message and in `<expected>`, and nowhere else. A situation that's printed by itself, or in a conflict between samples, names each token.
 - A label is written just as it reads once its escapes are undone, even if it's blank or has a line break. Two labels are the same if they read the same, however they're quoted. A label may read like the name of a rule or a token.
+- A label whose tokens are all used, but never all expected together, is accepted and never shown.
+- A member that no rule uses ranks with the other faults of `%label` lines, and the first in the grammar's text is named.
 - A label's tokens are just listed, without `|`, parentheses or suffixes.
 - In a tree, a required rule that matched nothing has an empty node, which is placed at the next token.

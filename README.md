@@ -98,7 +98,7 @@ Labels change only wording. The token that was found, a gap's tokens and a situa
 
 The longest token wins. In a tie, a quoted token beats a named one, an earlier named one beats a later, and any token beats `%skip`. A named token needn't be used in a rule, so `%token C_AND = "&&";` lets a sample recognize that mistake.
 
-A grammar is refused, with a line and a column, if it's left-recursive or one token doesn't decide each step. So is one with a rule that's unused or can never finish, or a token that's empty or can never be found. So is one with a label that's empty, has no tokens or repeats an earlier label, or with a member that's listed a second time in any group, or is neither a named token nor a quoted one that a rule uses.
+A grammar is refused, with a line and a column, if it's left-recursive or one token doesn't decide each step. So is one with a rule that's unused or can never finish, or a token that's empty or can never be found. So is one with a label that's empty, has no tokens or repeats an earlier label, or with a member that's listed a second time in any group, or isn't a token that a rule uses. A named token that's only there to recognize a mistake is never expected, so its label could never be shown.
 
 Last, a grammar is refused if `%skip` could swallow a line break: it matches a run of spaces, tabs, `\r` and `\n` that isn't itself one token, but holds a token with a `\n` in it. So where `"\n"` is a token, write `%skip = [ \t\r]+;` and not `%skip = [ \t\r\n]+;`. Only such runs are looked at. Any other match of `%skip` still wins by its length, so a comment swallows the line breaks that it matches, and a run of spaces swallows a `" "` token.
 
@@ -115,7 +115,7 @@ These hold for every grammar, list of samples and text:
 - Of the samples that speak, the one that's used is the earliest with the same situation, or else the closest by the five steps above.
 - The audit lists exactly the points that have no general sample, in the order of `points()`, and each gap gives exactly the tokens that have a message there. So an error lacks a sample's message exactly when the audit lists its point, and that gap doesn't give its token.
 - Putting labels in a list of expected tokens loses no token and adds none. A label replaces its tokens exactly when all of them are expected. The list's order, that a label comes only once, and that messages use this list are only tested.
-- The check of `%label` lines fails exactly when a label is repeated, or a member is listed twice or isn't one of the grammar's tokens. Refusing a label that's empty or has no tokens, and the place and reason of any refusal, are only tested.
+- The check of `%label` lines fails exactly when a label is repeated, or a member is listed twice or isn't among the tokens that the rules use. Finding those tokens, refusing a label that's empty or has no tokens, and the place and reason of any refusal, are only tested.
 - When `parse` fails, it's with the error that `check` returns. That it fails on every wrong text is only tested.
 - No node of a tree ends before it starts.
 
@@ -128,7 +128,7 @@ These are only tested:
 - An independent model is compared with the package on 6,000 random grammars, which have groups, named tokens and `%skip`, and of which over 1,000 are accepted. It covers which grammars are refused, the rules named as unused, endless or left-recursive, which texts are valid, each failure's offsets and situation, where its innermost open rule began, and each point's line and column. Every point of those grammars also has to get an example, with as few tokens before the point as the model needs.
 - Some of them are given samples, to see that each message stays at the place where the model says it was taught, that errors have the right line and column, and that `parse` rejects wrong input.
 - Some are given narrow samples with blanks, to compare each error's sample and message with the model's, and the order of each gap's tokens. Each gap has to keep an example, which changes only if it would get a message.
-- Some are given labels, to compare each message with the model's, and to see that labels change only wording. The same grammar without them has to accept the same texts, refuse the same samples, give each error the same place and sample, and have the same gaps.
+- Some are given labels, to compare each message with the model's, and to see that labels change only wording. The same grammar without them has to accept the same texts, refuse the same samples, give each error the same place and sample, and have the same gaps. A label has to be refused just at its first member that the model never expects.
 - Some are given a byte order mark in front of the grammar, the samples and the texts, to see that only the offsets change.
 - Some are given rules that match nothing, to see that checking takes steps in proportion to the text.
 - Trees are compared with random derivations from those grammars.

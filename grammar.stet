@@ -65,10 +65,16 @@ pub fn Grammar.new(text: Str) -> Grammar fails GrammarError {
   nodes.push(Node { shape: :token(patterns.size - 1), rule: 0, offset: first_rule.end })
   nodes.push(Node { shape: :sequence([start, start + 1]), rule: 0, offset: first_rule.offset })
 
+  tokens = names.kinds.keys()
+  var used = Set<Token>()
+  for node in nodes {
+    if node.shape is :token(kind) { used.add(tokens[kind]) }
+  }
+
   grammar = Grammar {
     source,
-    tokens: names.kinds.keys(),
-    labels: resolve_labels(source, written.labels, names.kinds),
+    tokens,
+    labels: resolve_labels(source, written.labels, names.kinds, used),
     kinds: names.kinds,
     rules,
     nodes,

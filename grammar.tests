@@ -74,13 +74,15 @@ test "a label is refused if it's empty, has no tokens or is the same as an earli
     == `11:8 the label "a value" is defined twice`
 }
 
-test "a member has to be a quoted token that a rule uses, or a named token" {
+test "a member has to be a token that a rule uses" {
   unknown = "is neither a quoted token that a rule uses nor a named token"
   member = each(`"/"`, "WORD", "expr", `"NAME"`, "let")
   expect complaint_of_line("%label \"x\" = {member};") == "11:14 {member} {unknown}"
   expect complaint("a = 'x'; %token N = 'n'; %skip = 'n' 'n';\n%label 'x' = 'n';")
     == "2:14 \"n\" {unknown}"
-  expect complaint("a = 'and'; %label 'x' = C_AND; %token C_AND = '&&';") == "accepted"
+  expect complaint("a = 'and'; %label 'x' = C_AND; %token C_AND = '&&';")
+    == "1:25 no rule uses C_AND, so it's never expected, and its label could never be shown"
+  expect complaint("a = b; %label 'x' = AND; b = (AND 'c')*; %token AND = '&&';") == "accepted"
 }
 
 test "a token can be a member only once" {

@@ -17,14 +17,19 @@ Term is Shown {
   }
 }
 
-// Checks a grammar's %label lines against its tokens, which are the keys of `kinds`.
-pub fn resolve_labels(source: Str, lines: [LabelLine], kinds: Map<Token, Size>) -> List<Label>
-    fails GrammarError {
-  claim succeeds == every at in 0..lines.size { is_sound(lines, at, kinds) }
+// Checks a grammar's %label lines against its tokens, which are the keys of `kinds`. `used` has
+// those that are in a rule.
+pub fn resolve_labels(
+  source: Str,
+  lines: [LabelLine],
+  kinds: Map<Token, Size>,
+  used: Set<Token>,
+) -> List<Label> fails GrammarError {
+  claim succeeds == every at in 0..lines.size { is_sound(lines, at, kinds, used) }
 
   var texts = Set<Text>(), taken = Set<Token>()
   for at, line in lines {
-    invariant every earlier in 0..at { is_sound(lines, earlier, kinds) }
+    invariant every earlier in 0..at { is_sound(lines, earlier, kinds, used) }
     invariant every text: Text {
       texts.has(text) == any earlier in 0..at { lines[earlier].text == text }
     }
@@ -46,12 +51,17 @@ pub fn resolve_labels(source: Str, lines: [LabelLine], kinds: Map<Token, Size>) 
 
       invariant every i in 0..index {
         kinds.has(line.members[i].token)
+          and used.has(line.members[i].token)
           and not before.has(line.members[i].token)
           and every j in 0..i { line.members[j].token != line.members[i].token }
       }
 
       if not kinds.has(member.token) {
         fail GrammarError.at(source, member.offset, :unknown_member(member.token))
+      }
+
+      if not used.has(member.token) {
+        fail GrammarError.at(source, member.offset, :unused_member(member.token))
       }
 
       if not taken.add(member.token) {
@@ -63,12 +73,13 @@ pub fn resolve_labels(source: Str, lines: [LabelLine], kinds: Map<Token, Size>) 
   lines.map(line => Label { text: line.text, members: line.members.map(member => member.token) })
 }
 
-// Whether a line has a new label, and its members are tokens that weren't members before.
-spec fn is_sound(lines: [LabelLine], at: Int, kinds: Map<Token, Size>) -> Bool {
+// Whether a line has a new label, and its members are used tokens that weren't members before.
+spec fn is_sound(lines: [LabelLine], at: Int, kinds: Map<Token, Size>, used: Set<Token>) -> Bool {
   members = lines[at].members
   (every earlier in 0..at { lines[earlier].text != lines[at].text })
     and every i in 0..members.size {
       kinds.has(members[i].token)
+        and used.has(members[i].token)
         and (every j in 0..i { members[j].token != members[i].token })
         and every earlier in 0..at { not lists(lines[earlier], members[i].token) }
     }

@@ -581,15 +581,20 @@ test "on random grammars, labels change the wording as the model does, and nothi
   for seed in 0..2000 {
     model = Model(seed)
     var rng = random.new(seed)
-    labels = model.grammar.labels(edit rng)
-    source = model.grammar.with_labels(labels, edit rng)
+    var labels = model.grammar.labels(edit rng)
     var plain = Parser(model.grammar.source) catch _ {
-      expect Parser(source) fails GrammarError { .. }
+      expect Parser(model.grammar.with_labels(labels, edit rng)) fails GrammarError { .. }
       continue
     }
 
-    var labeled = Parser(source)
+    // A member that's never expected would be refused.
     mistakes = model.mistakes(Machine(model.grammar.source), edit rng)
+    for edit label in labels {
+      label.1.retain(member => mistakes.any(mistake => mistake.expected.has(member)))
+    }
+
+    labels.retain(((_, members)) => not members.is_empty())
+    var labeled = Parser(model.grammar.with_labels(labels, edit rng))
 
     // What comes before a mistake is often valid.
     texts = mistakes.flat_map(mistake => [mistake.text, copy mistake.text[..mistake.start]])

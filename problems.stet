@@ -17,6 +17,7 @@ pub type Problem =
   | ambiguous_empty(Text)
   | repeated_label(Text)
   | unknown_member(Token)
+  | unused_member(Token)
   | repeated_member(Token)
   | skipped_token(Token)
 
@@ -39,6 +40,8 @@ Problem is Shown {
       :repeated_label(text) => "the label {quoted(text)} is defined twice"
       :unknown_member(token) =>
         "{token} is neither a quoted token that a rule uses nor a named token"
+      :unused_member(token) =>
+        "no rule uses {token}, so it's never expected, and its label could never be shown"
       :repeated_member(token) => "{token} already has a label"
       :skipped_token(token) => "the token {token} could be skipped, since %skip matches a longer run of whitespace that holds it"
     }

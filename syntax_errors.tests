@@ -355,8 +355,8 @@ test "a label isn't used where it would offer a token that can't come next" {
     "let (",
   ) == "1:5: give NAME"
 
-  unused = "r = 'a' | 'b'; %token C = 'c'; %label 'a letter' = 'a' 'b' C;"
-  expect report(Parser(unused), "c") == `1:1: expected "a" or "b", but found C`
+  apart = "r = 'a' | 'b' C; %token C = 'c'; %label 'a letter' = 'a' 'b' C;"
+  expect report(Parser(apart), "c") == `1:1: expected "a" or "b", but found C`
 }
 
 test "commas and or go between the labels and tokens that are left" {
