@@ -159,11 +159,8 @@ pub fn Machine.run(self, text: Str, report: fn(Event), reports_empty: Bool = fal
 pub fn Machine.origin(self, text: Str) -> Size {
   if not text.starts_with(byte_order_mark) { return 0 }
   var footprints = Footprints {}
-  if @grammar.lexer.longest_match(text, 0, edit footprints) is none {
-    byte_order_mark.size
-  } else {
-    0
-  }
+  first = @lexeme_at(text, 0, edit footprints)
+  if first.start == 0 and first.kind == @grammar.tokens.size { first.end } else { 0 }
 }
 
 // Returns the first token at or after an offset.
