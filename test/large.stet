@@ -22,6 +22,10 @@ fn large_inputs() {
   parser = Parser(arithmetic, [Sample { input: "let a = (1;", message: "close it" }])
   lines = "let total = (price + 12) * count / 100; /* note */\n".repeat(200_000)
   timed("check 10 MB", () => parser.check(lines) is none)
+  timed(
+    "check 10 MB after a byte order mark",
+    () => parser.check("\u{feff}{lines}$")?.line == 200_001,
+  )
   timed("parse 10 MB", () => {
     tree = parser.parse(lines) catch _ { return false }
     tree.root().children().size == 200_000
@@ -99,9 +103,31 @@ fn large_labels(count: Size) {
   )
 }
 
+// A space is a token, so each example that's joined by spaces has to be written again.
+fn large_padding(rule_count: Size) {
+  rules = List.filled_by(rule_count, n => "r{n} = 'word{n}' SP '(' SP? r{n + 1}? ')';")
+  source = "{rules.join("\n")}\nr{rule_count} = 'last'; %token SP = ' '+; %skip = ;"
+  timed("audit {rule_count} rules in which a space is a token", () => {
+    parser = Parser(source) catch _ { return false }
+    parser.audit().all(gap => gap.example is some(text) and not text.contains("  "))
+  })
+}
+
+// Each depth of indentation is a token, and could begin anywhere in a run that's skipped.
+fn large_indentation(depth: Size) {
+  indents = List.filled_by(depth, n => "'\\n{" ".repeat(n)}'").join(" | ")
+  timed("look for a skipped line break among {depth} tokens of whitespace", () => {
+    _ = Parser("r = {indents}; %skip = [ \\t\\r]+;") catch _ { return false }
+    _ = Parser("r = {indents}; %skip = [ \\t\\r\\n]+;") catch _ { return true }
+    false
+  })
+}
+
 fn main() {
   large_inputs()
   large_blanks()
   large_grammar(1000)
   large_labels(10_000)
+  large_padding(1000)
+  large_indentation(1000)
 }
