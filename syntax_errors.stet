@@ -264,6 +264,13 @@ pub fn Parser.check(self, text: Str) -> SyntaxError? {
     }
   }
 
+  // A token that a record lists comes from one of its sample's entries.
+  prove every record in @catalog.records {
+    every token in record.listed {
+      any entry in record.sample.entries() { @machine.sole_token(entry) == token }
+    }
+  }
+
   failure = try @machine.failure(text)
 
   // Further down, this would take the longer search.
