@@ -92,6 +92,13 @@ test "a token can be a member only once" {
     == `11:18 ";" already has a label`
 }
 
+test "of two faults in a label, the first in the text is named" {
+  source = "{sums}\n%token AND = \"&&\";\n"
+  expect complaint(source + `%label "x" = "+" "+" AND;`) == `9:18 "+" already has a label`
+  expect complaint(source + `%label "x" = AND "+" "+";`)
+    == "9:14 no rule uses AND, so it's never expected, and its label could never be shown"
+}
+
 test "a label isn't a name" {
   expect complaint_of_line("%label '{each("expr", "NAME", "%skip")}' = ';'; %skip = ' ';")
     == "accepted"

@@ -30,6 +30,19 @@ test "the open rules choose between samples at one point" {
   expect parser.check("let a = 1 + (b;")?.sample == no_bracket
 }
 
+test "callers of a shared rule share its messages, unless each is a rule of its own" {
+  block = `block = "{" "}"; %token N = [a-z]+;`
+  in_function = Sample { input: `fn f {`, message: "open function" }
+  in_if = Sample { input: `if a {`, message: "open if" }
+  var parser = Parser(`s = "fn" N block | "if" N block;` + block, [in_function])
+  expect parser.add(in_if) fails :conflict(_)
+  expect report(parser, `if b {`) == "1:7: open function"
+
+  parser = Parser(`s = f | i; f = "fn" N block; i = "if" N block;` + block, [in_function, in_if])
+  expect report(parser, `if b {`) == "1:7: open if"
+  expect report(parser, `fn g {`) == "1:7: open function"
+}
+
 test "of two samples that are as close, the one that was added first speaks" {
   tied = ["$", "@"].map(stray => Sample { input: "print 1 {stray}", message: "no {stray}" })
   expect Parser(statements, tied).check("print 1 ?")?.message == "no $"
@@ -93,6 +106,12 @@ test "an error says where it is, counting characters" {
   error = try taught().check("# é\nlet a = (1 12;")
   expect "{error}" == "2:12: close the bracket" and (error.start, error.end) == (16, 18)
   expect "{try Parser("r = 'é' 'a';").check("éé")}" == `1:2: expected "a", but found "é"`
+}
+
+test "a lone carriage return doesn't end a line, and a tab is one column" {
+  parser = Parser(sums)
+  expect report(parser, "let a = 1;\r\tlet 1") == "1:17: expected NAME, but found NUMBER"
+  expect report(parser, "let a = 1;\r\n\tlet 1") == "2:6: expected NAME, but found NUMBER"
 }
 
 test "parse returns a tree, or fails with the error that check returns" {
@@ -190,6 +209,12 @@ test "a gap with no example is shown without one" {
     == ["grammar line 1, in r: r = ANY* • ; %token ANY = [^];"]
 }
 
+test "a grammar that accepts every text has a gap that no sample can close" {
+  var parser = Parser(`row = CELL? ("," CELL?)*; %token CELL = [^,]+; %skip = ;`)
+  expect parser.add(Sample { input: "a,,b", message: "wrong" }) fails :valid(_)
+  expect parser.audit().map(gap => (gap.point.column, gap.example is none)) == [(25, true)]
+}
+
 fn narrow(input: Str, message: Str, entries: List<Text> = []) -> Sample {
   Sample { input, message, scope: :narrow(entries) }
 }
@@ -237,6 +262,19 @@ test "a list may have strays, the end of the input and repeats" {
   expect report(parser, "let b = ;") == "1:9: a value is missing"
   expect report(parser, "let b =") == "1:8: a value is missing"
   expect report(parser, "let b = )") == `1:9: expected "(", NAME, NUMBER or STRING, but found ")"`
+}
+
+test "a bad escape is found as an unclosed string, unless a named token recognizes it" {
+  source = `value = STRING | NUMBER | "[" (value ("," value)*)? "]"; %token NUMBER = [0-9]+;`
+    + `%token STRING = '"' ([^"\\\n] | "\\" ["\\nrt])* '"';`
+  (unclosed, bad_escape) = (narrow(`["abc`, "never closed"), narrow(`["a\q"]`, "bad escape"))
+  var parser = Parser(source, [unclosed])
+  expect parser.add(bad_escape) fails :conflict(_)
+  expect report(parser, `["C:\dir"]`) == "1:2: never closed"
+
+  parser = Parser(source + `%token BAD = '"' ([^"\\\n] | "\\" [^\n])* '"';`, [unclosed, bad_escape])
+  expect report(parser, `["C:\dir"]`) == "1:2: bad escape"
+  expect report(parser, `["C:`) == "1:2: never closed"
 }
 
 test "an entry stands for its kind of token, however that's spelled" {
@@ -359,6 +397,13 @@ test "a label isn't used where it would offer a token that can't come next" {
   expect report(Parser(apart), "c") == `1:1: expected "a" or "b", but found C`
 }
 
+test "a label whose tokens are never expected together is accepted, and never shown" {
+  parser = Parser("{sums}\n" + `%label "a word" = "let" NUMBER;`)
+  expect report(parser, "}") == `1:1: expected "let", "if" or the end of the input, but found "}"`
+  expect report(parser, "let a =")
+    == `1:8: expected "(", NAME or NUMBER, but found the end of the input`
+}
+
 test "commas and or go between the labels and tokens that are left" {
   parser = Parser("r = ('a' | 'b' | 'c' | 'd' | 'e')?; %label 'x' = 'e' 'b'; %label 'y' = 'd';")
   expect report(parser, "?")
@@ -412,6 +457,12 @@ test "a grammar is refused if %skip could swallow a line break that's a token" {
     == "grammar line 3, column 1: the token \"\\n\" {reason}"
   expect complaint("{assignments.replace(`'\n'`, "NL")}\n{skip_runs}\n%token NL = '\\n' | ';';")
     == "grammar line 3, column 1: the token NL {reason}"
+}
+
+test "the token that's named is from a shortest run, even if no rule uses it" {
+  tokens = `r = "x"; %token TWO = "\n\n"; %token ONE = "\n";`
+  expect complaint(tokens + "\n" + `%skip = [ \n]+;`)
+    .starts_with("grammar line 2, column 1: the token ONE could be skipped")
 }
 
 test "any other fault of a grammar is reported before a line break that could be skipped" {
@@ -536,6 +587,16 @@ test "a token's name ranks with the other bad entries" {
   var parser = Parser(mixed_case_sums, [keyword])
   expect parser.add(narrow("let a = 1;", "wrong", ["NUMBER"])) fails :valid(_)
   expect parser.add(narrow("let if", "other", ["NUMBER"])) fails :conflict(_)
+}
+
+test "a parser reports the first sample that's refused" {
+  source = `r = "a" "b";`
+  (listing, valid) = (narrow("a", "wrong", ["a b"]), Sample { input: "a b", message: "wrong" })
+  bad = BadEntry { sample: listing, entry: "a b" }
+  expect Parser(source, [listing, valid]) fails Refusal.bad_entry(bad)
+  expect "{Refusal.bad_entry(bad)}" == `the sample "a" lists "a b", which isn't exactly one token`
+  expect Parser(source, [valid, listing]) fails Refusal.valid(valid)
+  expect "{Refusal.valid(valid)}" == `the sample "a b" is valid input`
 }
 
 test "a name may be listed if it reads as a quoted token or a stray, or is a rule's" {
