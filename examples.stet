@@ -1,13 +1,9 @@
 // Writes a short input that fails at a given point.
-import ./grammar { Grammar }
 import ./lexer { Footprints }
 import ./machine { Machine }
+import ./routes { Routes }
 import ./situation { Point, Situation }
 import ./tokens { Token, byte_order_mark }
-
-// Each rule can double the shortest input, so a small grammar can need more than memory holds.
-const max_example_tokens = 10_000
-const too_long = max_example_tokens + 1
 
 const usual_separators: List<Text> = [" ", "", "\n", "\t"]
 
@@ -18,10 +14,7 @@ pub type ExampleWriter {
   // What's put between tokens. Each is tried, since a grammar may skip any whitespace, nothing, or
   // something else.
   separators: List<Text>,
-  // For each node, the fewest tokens that it can match, or `too_long`.
-  shortest: List<Size>,
-  // For each node but the root, the one around it on the way down that takes the fewest tokens.
-  parents: Map<Size, Size>,
+  routes: Routes,
 }
 
 pub fn ExampleWriter.new(machine: Machine) -> ExampleWriter {
@@ -29,7 +22,6 @@ pub fn ExampleWriter.new(machine: Machine) -> ExampleWriter {
 
   var nodes = Map<Point, Size>()
   for node, point in machine.points { nodes[point] = node }
-  shortest = shortest_lengths(machine.grammar)
 
   // The pattern in the place of the end of the input is the one for what's skipped.
   skipped = machine.grammar.lexer.variants(machine.grammar.end_kind())
@@ -38,8 +30,7 @@ pub fn ExampleWriter.new(machine: Machine) -> ExampleWriter {
     nodes,
     spellings: machine.grammar.lexer.spellings(),
     separators: usual_separators + skipped,
-    parents: find_parents(machine.grammar, shortest),
-    shortest,
+    routes: Routes(machine.grammar),
   }
 }
 
@@ -48,7 +39,7 @@ pub fn ExampleWriter.failing_at(self, point: Point, avoided: Set<Token> = Set())
   claim if result is some(text) { @fails_avoiding(text, point, avoided) }
 
   node = try @nodes.get(point)
-  words = try @spell(@nodes_before(node))
+  words = (try @routes.kinds_before(node)).map(kind => @spellings[kind])
 
   // An input that just stops is wrong everywhere but at the end, which needs something extra.
   is_at_end = node == @machine.grammar.end_node()
@@ -256,99 +247,4 @@ fn ExampleWriter.keeps_apart(self, word: Str, separator: Str, rest: Str) -> Bool
 fn ExampleWriter.extras(self) -> List<List<Text>> {
   characters = @machine.grammar.lexer.distinct_characters().map(character => "{character}")
   (@spellings.values() + characters).map(word => [word])
-}
-
-// Returns nodes that lead up to a failure point if each is matched in turn.
-fn ExampleWriter.nodes_before(self, point_node: Size) -> List<Size> {
-  var backward = @earlier_siblings(point_node).reversed()
-
-  // The point's sequence is only entered if it consumes something before the point.
-  if @parents[point_node] != @machine.grammar.root_node()
-      and backward.all(node => @shortest[node] == 0) {
-    backward = [@required_part(backward)]
-  }
-
-  var node = @parents[point_node]
-  while @parents.get(node) is some(parent) {
-    backward.append(@earlier_siblings(node).reversed())
-    node = parent
-  }
-
-  backward.reversed()
-}
-
-fn ExampleWriter.earlier_siblings(self, node: Size) -> [Size] {
-  :sequence(items) = @machine.grammar.nodes[@parents[node]].shape else return []
-  items[..items.find(node) else panic("a node is inside its parent")]
-}
-
-// Given nodes that can all be empty, returns the shortest one inside them that can't.
-fn ExampleWriter.required_part(self, nodes: [Size]) -> Size {
-  var seen = Set.of(nodes), pending = copy nodes, required = List<Size>()
-  while pending.pop() is some(node) {
-    for inner in @machine.grammar.inside(node) {
-      if not seen.add(inner) { continue }
-      if @shortest[inner] == 0 { pending.push(inner) } else { required.push(inner) }
-    }
-  }
-
-  required.min_by(node => @shortest[node])
-    else panic("something can be consumed before a failure point")
-}
-
-// Returns the words of a shortest match of the nodes, or none if there are too many.
-fn ExampleWriter.spell(self, nodes: [Size]) -> List<Text>? {
-  if nodes.sum(node => @shortest[node]) > max_example_tokens { return none }
-  var words = List<Text>(), pending = nodes.reversed()
-  while pending.pop() is some(node) {
-    if @shortest[node] == 0 { continue }
-    match @machine.grammar.nodes[node].shape {
-      :token(kind) => words.push(try @spellings.get(kind))
-      :choice(alternatives) => pending.push(try alternatives.min_by(each => @shortest[each]))
-      :call(_) | :sequence(_) | :repeat(_) =>
-        pending.append(@machine.grammar.inside(node).reversed())
-    }
-  }
-
-  words
-}
-
-fn shortest_lengths(grammar: Grammar) -> List<Size> {
-  var shortest = List<Size>.filled(grammar.nodes.size, too_long)
-  grammar.settle_outward(node => {
-    inner = grammar.inside(node).map(each => shortest[each])
-    length = match grammar.nodes[node].shape {
-      :token(_) => 1
-      :call(_) | :sequence(_) => inner.sum()
-      :choice(_) => inner.min() else panic("a choice has alternatives")
-      :repeat(_) => 0
-    }
-
-    if length >= shortest[node] { return false }
-    shortest[node] = length
-    true
-  })
-
-  shortest
-}
-
-fn find_parents(grammar: Grammar, shortest: [Size]) -> Map<Size, Size> {
-  var parents = Map<Size, Size>()
-  var tokens_before = Map<Size, Int>.of_pairs([(grammar.root_node(), 0)])
-  grammar.settle_inward(node => {
-    var count = tokens_before[node], has_shrunk = false
-    for inner in grammar.inside(node) {
-      if count < (tokens_before.get(inner) else Int.max_value()) {
-        tokens_before[inner] = count
-        parents[inner] = node
-        has_shrunk = true
-      }
-
-      if grammar.nodes[node].shape is :sequence(_) { count += shortest[inner] }
-    }
-
-    has_shrunk
-  })
-
-  parents
 }
