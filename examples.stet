@@ -1,19 +1,15 @@
 // Writes a short input that fails at a given point.
-import ./lexer { Footprints }
+import ./joiner { Joiner }
 import ./machine { Machine }
 import ./routes { Routes }
 import ./situation { Point, Situation }
-import ./tokens { Token, byte_order_mark }
-
-const usual_separators: List<Text> = [" ", "", "\n", "\t"]
+import ./tokens { Token }
 
 pub type ExampleWriter {
   pub readonly machine: read Machine,
   nodes: Map<Point, Size>,
   spellings: Map<Size, Text>,
-  // What's put between tokens. Each is tried, since a grammar may skip any whitespace, nothing, or
-  // something else.
-  separators: List<Text>,
+  joiner: Joiner,
   routes: Routes,
 }
 
@@ -22,14 +18,11 @@ pub fn ExampleWriter.new(machine: Machine) -> ExampleWriter {
 
   var nodes = Map<Point, Size>()
   for node, point in machine.points { nodes[point] = node }
-
-  // The pattern in the place of the end of the input is the one for what's skipped.
-  skipped = machine.grammar.lexer.variants(machine.grammar.end_kind())
   ExampleWriter {
     machine,
     nodes,
     spellings: machine.grammar.lexer.spellings(),
-    separators: usual_separators + skipped,
+    joiner: Joiner(machine),
     routes: Routes(machine.grammar),
   }
 }
@@ -44,7 +37,7 @@ pub fn ExampleWriter.failing_at(self, point: Point, avoided: Set<Token> = Set())
   // An input that just stops is wrong everywhere but at the end, which needs something extra.
   is_at_end = node == @machine.grammar.end_node()
   draft = @draft(point, words, if is_at_end { @extras() } else { [List<Text>()] }, avoided)
-  if draft is some(text) and @rest_after(words, text) is some(rest) {
+  if draft is some(text) and @joiner.rest_after(words, text) is some(rest) {
     is_exact = if is_at_end or avoided.has(:end) {
       @is_shortest_word(rest)
     } else {
@@ -68,7 +61,7 @@ fn ExampleWriter.draft(
 ) -> Text? {
   claim if result is some(text) { @fails_avoiding(text, point, avoided) }
 
-  usual = try @join_failing_at(point, words, endings)
+  usual = try @joiner.join(words, text => @machine.failure(text)?.situation.point == point, endings)
   if avoided.is_empty() { return usual }
   failure = @machine.failure(usual) else panic("an example fails")
   if not avoided.has(failure.situation.found) { return usual }
@@ -86,32 +79,6 @@ pub spec fn ExampleWriter.fails_avoiding(
     and not avoided.has(failure.situation.found)
 }
 
-// The tokens are chosen from the grammar, but their spellings may run together, so each candidate
-// is parsed to see that it does fail at the point.
-fn ExampleWriter.join_failing_at(
-  self,
-  point: Point,
-  words: [Text],
-  endings: [List<Text>],
-) -> Text? {
-  claim if result is some(text) { @machine.failure(text)?.situation.point == point }
-
-  for separator in @separators {
-    for ending in endings {
-      text = (copy words + ending).join(separator)
-      if @machine.failure(text)?.situation.point == point { return text }
-    }
-  }
-
-  // No one separator works throughout. Choosing each by itself is slower, and so comes last.
-  for ending in endings {
-    text = @join_apart(copy words + ending) else continue
-    if @machine.failure(text)?.situation.point == point { return text }
-  }
-
-  none
-}
-
 // `usual` is an example that was made from the words, and that fails in the given situation.
 fn ExampleWriter.change_wrong_token(
   self,
@@ -126,16 +93,15 @@ fn ExampleWriter.change_wrong_token(
   _ = @machine.run(usual, event => if event is :consumed(lexeme) { consumed_to = lexeme.end })
   endings = @words_except(avoided.union(Set.of(stuck.expected)))
   for (word, token) in endings {
-    parts = [usual[..consumed_to], word[..]].filter(part => not part.is_empty())
-    for separator in @separators {
-      text = parts.join(separator)
-      if @ends_wrongly(text, stuck.point, token) { return text }
+    parts = [copy usual[..consumed_to], word].filter(part => not part.is_empty())
+    if @joiner.join(parts, text => @ends_wrongly(text, stuck.point, token)) is some(text) {
+      return text
     }
   }
 
   // The earlier words may only have stayed apart because nothing came after them.
   for (word, token) in endings {
-    text = @join_apart(copy words + [word]) else continue
+    text = @joiner.join_apart(copy words + [word]) else continue
     if @ends_wrongly(text, stuck.point, token) { return text }
   }
 
@@ -151,7 +117,7 @@ fn ExampleWriter.exactly_failing_at(
 ) -> Text? {
   claim if result is some(text) { @fails_avoiding(text, point, avoided) }
 
-  bare = try @join_exactly(words)
+  bare = try @joiner.join_exactly(words)
   var excluded = copy avoided
   if @machine.failure(bare)?.situation is some(stuck) {
     if stuck.point == point and not avoided.has(stuck.found) { return bare }
@@ -159,40 +125,11 @@ fn ExampleWriter.exactly_failing_at(
   }
 
   for (word, token) in @words_except(excluded) {
-    text = @join_exactly(copy words + [word]) else continue
+    text = @joiner.join_exactly(copy words + [word]) else continue
     if @ends_wrongly(text, point, token) { return text }
   }
 
   none
-}
-
-// Returns a text that reads as just the words.
-fn ExampleWriter.join_exactly(self, words: [Text]) -> Text? {
-  for separator in @separators {
-    text = words.join(separator)
-    if @rest_after(words, text) == "" { return text }
-  }
-
-  // A stray byte order mark is only found if something comes before it, even just another one.
-  apart = try @join_apart(words)
-  for lead in ["", byte_order_mark] + @separators {
-    text = lead + apart
-    if @rest_after(words, text) == "" { return text }
-  }
-
-  none
-}
-
-// If a text's first tokens are spelled just as the words are, returns it from the next token on.
-fn ExampleWriter.rest_after(self, words: [Text], text: Str) -> Str? {
-  var footprints = Footprints {}
-  var next = @machine.lexeme_at(text, @machine.origin(text), edit footprints)
-  for word in words {
-    if text[next.start..next.end] != word { return none }
-    next = @machine.lexeme_at(text, next.end, edit footprints)
-  }
-
-  text[next.start..]
 }
 
 fn ExampleWriter.is_shortest_word(self, word: Str) -> Bool {
@@ -224,24 +161,6 @@ fn ExampleWriter.words_except(self, excluded: Set<Token>) -> List<(Text, Token)>
   }
 
   words.sorted_by(((_, token)) => token is :stray(_))
-}
-
-// Follows each word with the first separator that keeps it apart. It works backward, because where
-// a token ends depends on all that comes after it.
-fn ExampleWriter.join_apart(self, words: [Text]) -> Text? {
-  var text = try words.last()
-  for word in reverse words[..words.size - 1] {
-    text = word + (try @separators.first_where(each => @keeps_apart(word, each, text))) + text
-  }
-
-  text
-}
-
-fn ExampleWriter.keeps_apart(self, word: Str, separator: Str, rest: Str) -> Bool {
-  text = "{word}{separator}{rest}"
-  var footprints = Footprints {}
-  @machine.lexeme_at(text, 0, edit footprints).end == word.size
-    and @machine.lexeme_at(text, word.size, edit footprints).start == text.size - rest.size
 }
 
 fn ExampleWriter.extras(self) -> List<List<Text>> {

@@ -1,4 +1,5 @@
 import ./fixtures { statements }
+import ./lexer { Footprints }
 
 fn examples_of(source: Str) -> List<Text> {
   machine = Machine(source)
