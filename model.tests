@@ -6,7 +6,7 @@ import ./fixtures { empty_rules }
 import ./machine { Machine }
 import ./problems { GrammarError }
 import ./random_grammar {
-  Alternatives, Group, Item, Place, RandomGrammar, Symbol, Word, place_after,
+  Alternatives, Item, OpenRule, Place, RandomGrammar, RandomLabel, Symbol, Word, place_after,
 }
 import ./syntax_errors { Parser, Sample, Situation, SyntaxError }
 import ./tokens { Token, quoted }
@@ -26,8 +26,9 @@ fn Model.rewrites(self, item: Item) -> List<List<Item>>? {
     (:optional, _) => [[], [once]]
     (:any_number, _) => [[], [once, more]]
     (:several, _) => [[once, more]]
-    (:once, :rule(rule)) =>
-      @grammar.rules[rule].alternatives.map(items => items + [Item { symbol: :close(rule) }])
+    (:once, :rule(rule)) => @grammar.rules[rule].alternatives.map(
+      items => items + [Item { symbol: :close(OpenRule { rule }) }]
+    )
     (:once, :group(group)) => @grammar.groups[group]
     (:once, :close(_)) => [[]]
     (:once, :word(_)) => none
@@ -104,24 +105,28 @@ fn Model.stuck_at(self, state: State) -> Size {
 }
 
 // Returns the position in the prefix of the word that began the innermost open rule. It derives the
-// prefix again, and notes in each `close` how many words had been read when it appeared.
+// prefix again, and notes each word in the rules that it opens.
 fn Model.opener(self, state: State) -> Size? {
   var rest = @start()
   for at, word in state.prefix {
     form = (try @openings(rest)).first_where(form => form[0].symbol == :word(word))
       else panic("the prefix is valid")
-    rest = form[1..].map(item => if item.symbol is :close(_) and item.place == (0, 0) {
-      Item { ..item, place: (at + 1, 0) }
-    } else {
-      item
-    })
+    rest = copy form[1..]
+    for edit item in rest {
+      if edit item.symbol is :close(open) and open.first_word is none { open.first_word = at }
+    }
   }
 
-  (try rest[@stuck_at(state)..].first_where(item => item.symbol is :close(_))).place.0 - 1
+  (try open_rules_in(rest[@stuck_at(state)..]).last()).first_word
 }
 
-// A wrong input, with the place where the model is stuck, and the rest of its situation, which
-// `details` has in words. `opened` is the offset at which the innermost open rule began.
+// Returns the rules that the items close, with the outermost first.
+fn open_rules_in(items: [Item]) -> List<OpenRule> {
+  items.reversed().filter_map(item => if item.symbol is :close(open) { some(open) } else { none })
+}
+
+// A wrong input. `start` is the offset of its wrong token, and `opened` is where the innermost open
+// rule began. The last four fields are its situation, in which `place` stands for the point.
 data Mistake {
   text: Text,
   start: Size,
@@ -130,7 +135,13 @@ data Mistake {
   open_rules: List<Text>,
   expected: Set<Token>,
   found: Token,
-  details: Text,
+}
+
+fn Mistake.fails_like(self, other: Mistake) -> Bool {
+  @place == other.place
+    and @open_rules == other.open_rules
+    and @expected == other.expected
+    and @found == other.found
 }
 
 fn Model.all_words(self) -> List<Word> {
@@ -141,10 +152,7 @@ fn Model.all_words(self) -> List<Word> {
 // Tries every continuation of a state, and returns the wrong ones.
 fn Model.compare(self, machine: Machine, state: State, edit rng: random.Rng) -> List<Mistake> {
   stuck = @stuck_at(state)
-  open_rules = state.rest[stuck..].reversed().filter_map(item => match item.symbol {
-    :close(rule) => some("r{rule}")
-    else => none
-  })
+  open_rules = open_rules_in(state.rest[stuck..]).map(open => "r{open.rule}")
 
   var prefix = @grammar.gap(edit rng), starts = List<Size>(), mistakes = List<Mistake>()
   for word in state.prefix {
@@ -170,7 +178,6 @@ fn Model.compare(self, machine: Machine, state: State, edit rng: random.Rng) -> 
     expect (found.situation.point.line, found.situation.point.column) == state.rest[stuck].place
     expect found.situation.open_rules == open_rules
 
-    details = "{open_rules} {state.next.map(token => "{token}").sorted()} {word.token}"
     mistakes.push(Mistake {
       text,
       start: prefix.size,
@@ -179,7 +186,6 @@ fn Model.compare(self, machine: Machine, state: State, edit rng: random.Rng) -> 
       open_rules,
       expected: state.next,
       found: word.token,
-      details,
     })
   }
 
@@ -349,26 +355,23 @@ test "on random grammars, a message stays at the place where it was taught" {
   for seed in 0..2000 {
     model = Model(seed)
     var parser = Parser(model.grammar.source) catch _ { continue }
-    var rng = random.new(seed), taught = Map<(Place, Text), Text>()
+    var rng = random.new(seed), lessons = List<Lesson>()
     mistakes = model.mistakes(Machine(model.grammar.source), edit rng)
     for _ in 0..8 {
       mistake = mistakes[rng.below(mistakes.size)]
       sample = Sample { input: mistake.text, message: "{mistake.place}: {rng.below(3)}" }
-      if taught.get_or_insert((mistake.place, mistake.details), sample.message) == sample.message {
-        parser.add(sample)
-      } else {
-        expect parser.add(sample) fails :conflict(_)
+      if not offer(Lesson { sample, mistake, listed: [] }, edit parser, edit lessons) {
         conflicts += 1
       }
     }
 
-    covered = Set.of(taught.keys().map(((place, _)) => place))
+    covered = Set.of(lessons.map(lesson => lesson.mistake.place))
     for mistake in mistakes {
       error = try parser.check(mistake.text)
       expect parser.parse(mistake.text) fails error
       expect (error.line, error.column) == place_after(mistake.text[..mistake.start])
-      if taught.get((mistake.place, mistake.details)) is some(message) {
-        expect error.message == message
+      if twin_of(mistake, lessons) is some(twin) {
+        expect error.message == twin.sample.message
       } else if covered.has(mistake.place) {
         expect error.message.starts_with("{mistake.place}: ")
         lent += 1
@@ -395,7 +398,7 @@ fn Lesson.speaks_for(self, place: Place, token: Token) -> Bool {
 // Narrows the lessons down, by one of README.md's steps at a time.
 fn choose(lessons: [Lesson], mistake: Mistake) -> Lesson? {
   var left = lessons.filter(lesson => lesson.speaks_for(mistake.place, mistake.found))
-  prefer(edit left, lesson => Int(lesson.mistake.details == mistake.details))
+  prefer(edit left, lesson => Int(lesson.mistake.fails_like(mistake)))
   prefer(edit left, lesson => Int(lesson.mistake.found == mistake.found))
   prefer(
     edit left,
@@ -420,6 +423,25 @@ fn prefer(edit lessons: List<Lesson>, score: fn(Lesson) -> Int) {
   lessons.retain(lesson => score(lesson) == best)
 }
 
+// Returns the first lesson that fails just as a mistake does.
+fn twin_of(mistake: Mistake, lessons: [Lesson]) -> read Lesson? {
+  lessons.first_where(lesson => lesson.mistake.fails_like(mistake))
+}
+
+// Expects the parser to accept a lesson's sample unless its twin has another message. Returns
+// whether it was accepted, and then it's among the lessons.
+fn offer(take lesson: Lesson, edit parser: Parser, edit lessons: List<Lesson>) -> Bool {
+  if twin_of(lesson.mistake, lessons) is some(twin)
+      and twin.sample.message != lesson.sample.message {
+    expect parser.add(lesson.sample) fails :conflict(_)
+    return false
+  }
+
+  parser.add(lesson.sample)
+  lessons.push(lesson)
+  true
+}
+
 // Tries to add some samples, most of them narrow, and returns those that are accepted.
 fn Model.teach(
   self,
@@ -440,19 +462,8 @@ fn Model.teach(
       scope: if is_general { :general } else { :narrow(entries) },
     }
 
-    twin = lessons.first_where(
-      lesson => lesson.mistake.place == mistake.place and lesson.mistake.details == mistake.details
-    )
-    if twin is some(earlier) and earlier.sample.message != sample.message {
-      expect parser.add(sample) fails :conflict(_)
-    } else {
-      parser.add(sample)
-      lessons.push(Lesson {
-        sample,
-        mistake,
-        listed: if is_general { [] } else { listed.map(word => word.token) },
-      })
-    }
+    tokens = if is_general { List<Token>() } else { listed.map(word => word.token) }
+    _ = offer(Lesson { sample, mistake, listed: tokens }, edit parser, edit lessons)
   }
 
   lessons
@@ -537,9 +548,9 @@ test "on random grammars, a gap gives the tokens that have a message, and an exa
 }
 
 // Starts from the tokens' own names, and rewrites the list for one label at a time.
-fn wording(expected: [Token], labels: [Group]) -> Text {
+fn wording(expected: [Token], labels: [RandomLabel]) -> Text {
   var names: List<Text?> = expected.map(token => some("{token}"))
-  for (text, members) in labels {
+  for RandomLabel { text, members } in labels {
     places = members.filter_map(member => expected.find(member))
     if places.size < members.size { continue }
     for at in places {
@@ -590,10 +601,10 @@ test "on random grammars, labels change the wording as the model does, and nothi
     // A member that's never expected would be refused.
     mistakes = model.mistakes(Machine(model.grammar.source), edit rng)
     for edit label in labels {
-      label.1.retain(member => mistakes.any(mistake => mistake.expected.has(member)))
+      label.members.retain(member => mistakes.any(mistake => mistake.expected.has(member)))
     }
 
-    labels.retain(((_, members)) => not members.is_empty())
+    labels.retain(label => not label.members.is_empty())
     var labeled = Parser(model.grammar.with_labels(labels, edit rng))
 
     // What comes before a mistake is often valid.
@@ -622,15 +633,15 @@ test "on random grammars, labels change the wording as the model does, and nothi
       expect unworded(error, labeled, plain) == SyntaxError { ..usual, message: "" }
 
       expected = usual.situation.expected
-      for (message, groups) in [(error.message, labels), (usual.message, List<Group>())] {
+      for (message, defined) in [(error.message, labels), (usual.message, List<RandomLabel>())] {
         expect message == match usual.sample {
-          some(sample) => "{sample.message[..1]}: {wording(expected, groups)}"
-          none => "expected {wording(expected, groups)}, but found {usual.situation.found}"
+          some(sample) => "{sample.message[..1]}: {wording(expected, defined)}"
+          none => "expected {wording(expected, defined)}, but found {usual.situation.found}"
         }
       }
 
       tally.increment(if usual.sample is none { "default" } else { "sample" })
-      for (_, members) in labels.filter(((_, members)) => members.size > 1) {
+      for members in labels.map(label => label.members).filter(members => members.size > 1) {
         count = members.count(member => expected.has(member))
         if count > 0 {
           tally.increment(if count == members.size { "whole" } else { "partial" })
@@ -694,9 +705,9 @@ test "on random grammars, a label is refused just at its first member that's nev
     var rng = random.new(seed), ever_expected = Set<Token>()
     for mistake in model.mistakes(machine, edit rng) { ever_expected.add_all(mistake.expected) }
 
-    for (text, members) in model.grammar.labels(edit rng) {
-      source = model.grammar.with_labels([(text, members)], edit rng)
-      idle = members.first_where(member => not ever_expected.has(member))
+    for label in model.grammar.labels(edit rng) {
+      source = model.grammar.with_labels([label], edit rng)
+      idle = label.members.first_where(member => not ever_expected.has(member))
       _ = Machine(source) catch error {
         rest = source.lines()[error.line - 1].char_list()[error.column - 1..]
         expect rest.map(character => "{character}").join("").starts_with("{try idle}")

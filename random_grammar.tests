@@ -57,8 +57,12 @@ const vocabularies: List<Vocabulary> = [
 // A line and a column in the grammar's text.
 pub type Place = (Int, Int)
 
-// A model puts `close` after a rule's items, to know which rules are open.
-pub type Symbol = word(Word) | rule(Size) | group(Size) | close(Size)
+// A `group` is in parentheses. A model puts `close` after a rule's items, to know which rules are
+// open.
+pub type Symbol = word(Word) | rule(Size) | group(Size) | close(OpenRule)
+
+// `first_word` is the position in the input of the word that began the rule, if that's been noted.
+pub data OpenRule { rule: Size, first_word: Size? = none }
 
 pub table Suffix | mark: Str {
   once           | ""
@@ -180,26 +184,26 @@ fn Author.write_group(edit self, depth: Int, suffix: Suffix) -> Item {
 }
 
 // A label, and the tokens that it stands for.
-pub type Group = (Text, List<Token>)
+pub data RandomLabel { text: Text, members: List<Token> }
 
 // Makes up some labels, which have no token in common. Their texts are also the grammar's names.
-pub fn RandomGrammar.labels(self, edit rng: random.Rng) -> List<Group> {
+pub fn RandomGrammar.labels(self, edit rng: random.Rng) -> List<RandomLabel> {
   texts = ["a thing", "r0", "NAME", "\"é\""]
-  var tokens = @words.map(word => word.token), groups = Map<Text, List<Token>>()
+  var tokens = @words.map(word => word.token), by_text = Map<Text, List<Token>>()
   rng.shuffle(edit tokens)
   for token in tokens {
     if texts.get(rng.below(texts.size + 1)) is some(text) {
-      groups.get_or_insert(text, []).push(token)
+      by_text.get_or_insert(text, []).push(token)
     }
   }
 
-  groups.map((text, members) => (text, members))
+  by_text.map((text, members) => RandomLabel { text, members })
 }
 
 // Returns the grammar's text with each label at the top, at the end or in front of a rule.
-pub fn RandomGrammar.with_labels(self, labels: [Group], edit rng: random.Rng) -> Text {
+pub fn RandomGrammar.with_labels(self, labels: [RandomLabel], edit rng: random.Rng) -> Text {
   var source = copy @source
-  for (text, members) in labels {
+  for RandomLabel { text, members } in labels {
     at = match rng.below(3) {
       0 => 0
       1 => source.size
