@@ -201,6 +201,26 @@ fn Model.mistakes(self, machine: Machine, edit rng: random.Rng) -> List<Mistake>
   mistakes
 }
 
+// What a test of an accepted random grammar starts with: a parser with no samples, the mistakes
+// that the model finds, and the numbers for any further choices.
+data Trial { model: Model, parser: Parser, mistakes: List<Mistake>, rng: random.Rng }
+
+// Returns none if the seed's grammar is refused.
+fn Trial.of(seed: Int) -> Trial? {
+  model = Model(seed)
+  parser = Parser(model.grammar.source) catch _ { return none }
+  var rng = random.new(seed)
+  mistakes = model.mistakes(Machine(model.grammar.source), edit rng)
+  Trial { model, parser, mistakes, rng }
+}
+
+fn Trial.any_mistake(edit self) -> Mistake { @mistakes[@rng.below(@mistakes.size)] }
+
+// Returns each mistake's text, and what comes before its wrong token, which is often valid.
+fn Trial.texts(self) -> List<Text> {
+  @mistakes.flat_map(mistake => [mistake.text, copy mistake.text[..mistake.start]])
+}
+
 // Returns the rules that the alternatives call, with or without a suffix.
 fn Model.calls(self, alternatives: Alternatives) -> List<Size> {
   alternatives.flat_map(items => items.flat_map(item => @calls_of(item)))
@@ -327,13 +347,12 @@ test "every failure point of a random grammar gets an example, with the fewest t
 test "wherever a grammar matches nothing, checking takes steps in proportion to the text" {
   set_time_limit(120s)
   for seed in 0..1000 {
-    model = Model(seed)
-    source = model.grammar.source
-    plain = Machine(source) catch _ { continue }
-    var rng = random.new(seed)
-    at = plain.grammar.nodes[rng.below(plain.grammar.start_node())].offset
+    var trial = Trial.of(seed) else continue
+    source = trial.model.grammar.source
+    plain = Machine(source)
+    at = plain.grammar.nodes[trial.rng.below(plain.grammar.start_node())].offset
     padded = Machine("{source[..at]} e0 {source[at..]} {empty_rules}")
-    for mistake in model.mistakes(plain, edit rng) {
+    for mistake in trial.mistakes {
       var tokens = 0, rules = 0
       failure = padded.run(mistake.text, event => match event {
         :consumed(_) => tokens += 1
@@ -353,22 +372,20 @@ test "on random grammars, a message stays at the place where it was taught" {
   set_time_limit(120s)
   var conflicts = 0, lent = 0, unexplained = 0
   for seed in 0..2000 {
-    model = Model(seed)
-    var parser = Parser(model.grammar.source) catch _ { continue }
-    var rng = random.new(seed), lessons = List<Lesson>()
-    mistakes = model.mistakes(Machine(model.grammar.source), edit rng)
+    var trial = Trial.of(seed) else continue
+    var lessons = List<Lesson>()
     for _ in 0..8 {
-      mistake = mistakes[rng.below(mistakes.size)]
-      sample = Sample { input: mistake.text, message: "{mistake.place}: {rng.below(3)}" }
-      if not offer(Lesson { sample, mistake, listed: [] }, edit parser, edit lessons) {
+      mistake = trial.any_mistake()
+      sample = Sample { input: mistake.text, message: "{mistake.place}: {trial.rng.below(3)}" }
+      if not offer(Lesson { sample, mistake, listed: [] }, edit trial.parser, edit lessons) {
         conflicts += 1
       }
     }
 
     covered = Set.of(lessons.map(lesson => lesson.mistake.place))
-    for mistake in mistakes {
-      error = try parser.check(mistake.text)
-      expect parser.parse(mistake.text) fails error
+    for mistake in trial.mistakes {
+      error = try trial.parser.check(mistake.text)
+      expect trial.parser.parse(mistake.text) fails error
       expect (error.line, error.column) == place_after(mistake.text[..mistake.start])
       if twin_of(mistake, lessons) is some(twin) {
         expect error.message == twin.sample.message
@@ -381,8 +398,8 @@ test "on random grammars, a message stays at the place where it was taught" {
       }
     }
 
-    gaps = Set.of(mistakes.map(mistake => mistake.place)).difference(covered).keys().sorted()
-    expect parser.audit().map(gap => (gap.point.line, gap.point.column)) == gaps
+    gaps = Set.of(trial.mistakes.map(mistake => mistake.place)).difference(covered).keys().sorted()
+    expect trial.parser.audit().map(gap => (gap.point.line, gap.point.column)) == gaps
   }
 
   expect conflicts > 100 and lent > 1000 and unexplained > 1000
@@ -443,27 +460,22 @@ fn offer(take lesson: Lesson, edit parser: Parser, edit lessons: List<Lesson>) -
 }
 
 // Tries to add some samples, most of them narrow, and returns those that are accepted.
-fn Model.teach(
-  self,
-  edit parser: Parser,
-  mistakes: [Mistake],
-  edit rng: random.Rng,
-) -> List<Lesson> {
-  words = @all_words()
+fn teach(edit trial: Trial) -> List<Lesson> {
+  words = trial.model.all_words()
   var lessons = List<Lesson>()
   for _ in 0..12 {
-    mistake = mistakes[rng.below(mistakes.size)]
-    listed = List.filled_by(rng.below(4), _ => words[rng.below(words.size)])
-    entries = listed.map(word => word.spell(edit rng))
-    is_general = rng.below(5) == 0
+    mistake = trial.any_mistake()
+    listed = List.filled_by(trial.rng.below(4), _ => words[trial.rng.below(words.size)])
+    entries = listed.map(word => word.spell(edit trial.rng))
+    is_general = trial.rng.below(5) == 0
     sample = Sample {
       input: mistake.text,
-      message: "{rng.below(2)}: <found> in <opened>",
+      message: "{trial.rng.below(2)}: <found> in <opened>",
       scope: if is_general { :general } else { :narrow(entries) },
     }
 
     tokens = if is_general { List<Token>() } else { listed.map(word => word.token) }
-    _ = offer(Lesson { sample, mistake, listed: tokens }, edit parser, edit lessons)
+    _ = offer(Lesson { sample, mistake, listed: tokens }, edit trial.parser, edit lessons)
   }
 
   lessons
@@ -473,13 +485,10 @@ test "on random grammars, narrow samples and blanks give the messages that the m
   set_time_limit(120s)
   var tally = Map<Text, Int>()
   for seed in 0..2000 {
-    model = Model(seed)
-    var parser = Parser(model.grammar.source) catch _ { continue }
-    var rng = random.new(seed)
-    mistakes = model.mistakes(Machine(model.grammar.source), edit rng)
-    lessons = model.teach(edit parser, mistakes, edit rng)
-    for mistake in mistakes {
-      error = try parser.check(mistake.text)
+    var trial = Trial.of(seed) else continue
+    lessons = teach(edit trial)
+    for mistake in trial.mistakes {
+      error = try trial.parser.check(mistake.text)
       lesson = choose(lessons, mistake) else {
         expect error.sample is none and error.message == "{error.situation}"
         tally.increment("default")
@@ -513,27 +522,25 @@ test "on random grammars, a gap gives the tokens that have a message, and an exa
   set_time_limit(120s)
   var changed = 0
   for seed in 0..2000 {
-    model = Model(seed)
-    var parser = Parser(model.grammar.source) catch _ { continue }
-    var rng = random.new(seed)
-    before = parser.audit()
-    lessons =
-      model.teach(edit parser, model.mistakes(Machine(model.grammar.source), edit rng), edit rng)
+    var trial = Trial.of(seed) else continue
+    before = trial.parser.audit()
+    lessons = teach(edit trial)
     covered =
       lessons.filter(lesson => lesson.sample.scope == :general).map(lesson => lesson.mistake.place)
     open = before.filter(gap => not covered.has((gap.point.line, gap.point.column)))
-    gaps = parser.audit()
+    gaps = trial.parser.audit()
     expect gaps.map(gap => gap.point) == open.map(gap => gap.point)
 
     // The model's words have the named tokens first.
-    tokens = model.all_words().map(word => word.token).sorted_by(token => token is not :literal(_))
+    tokens =
+      trial.model.all_words().map(word => word.token).sorted_by(token => token is not :literal(_))
     for at, gap in gaps {
       place = (gap.point.line, gap.point.column)
       expect gap.explained
         == tokens.filter(token => lessons.any(lesson => lesson.speaks_for(place, token)))
 
       (usual, example) = (try open[at].example, try gap.example)
-      (usual_error, error) = (try parser.check(usual), try parser.check(example))
+      (usual_error, error) = (try trial.parser.check(usual), try trial.parser.check(example))
       expect error.situation.point == gap.point and error.sample is none
       if usual_error.sample is none {
         expect example == usual
@@ -590,30 +597,27 @@ test "on random grammars, labels change the wording as the model does, and nothi
   set_time_limit(120s)
   var tally = Map<Text, Int>()
   for seed in 0..2000 {
-    model = Model(seed)
-    var rng = random.new(seed)
-    var labels = model.grammar.labels(edit rng)
-    var plain = Parser(model.grammar.source) catch _ {
-      expect Parser(model.grammar.with_labels(labels, edit rng)) fails GrammarError { .. }
-      continue
-    }
+    var trial = Trial.of(seed) else continue
+    var labels = trial.model.grammar.labels(edit trial.rng)
 
     // A member that's never expected would be refused.
-    mistakes = model.mistakes(Machine(model.grammar.source), edit rng)
     for edit label in labels {
-      label.members.retain(member => mistakes.any(mistake => mistake.expected.has(member)))
+      label.members.retain(member => trial.mistakes.any(mistake => mistake.expected.has(member)))
     }
 
     labels.retain(label => not label.members.is_empty())
-    var labeled = Parser(model.grammar.with_labels(labels, edit rng))
-
-    // What comes before a mistake is often valid.
-    texts = mistakes.flat_map(mistake => [mistake.text, copy mistake.text[..mistake.start]])
+    var labeled = Parser(trial.model.grammar.with_labels(labels, edit trial.rng))
+    var plain = copy trial.parser
+    texts = trial.texts()
     for _ in 0..6 {
       sample = Sample {
-        input: texts[rng.below(texts.size)],
-        message: "{rng.below(2)}: <expected>",
-        scope: if rng.below(4) == 0 { :general } else { :narrow([texts[rng.below(texts.size)]]) },
+        input: texts[trial.rng.below(texts.size)],
+        message: "{trial.rng.below(2)}: <expected>",
+        scope: if trial.rng.below(4) == 0 {
+          :general
+        } else {
+          :narrow([texts[trial.rng.below(texts.size)]])
+        },
       }
 
       expect verdict(edit labeled, sample) == verdict(edit plain, sample)
@@ -653,6 +657,19 @@ test "on random grammars, labels change the wording as the model does, and nothi
   expect tally.size == 5 and tally.all((_, count) => count > 1000)
 }
 
+test "a random grammar that's refused is refused with labels too" {
+  set_time_limit(120s)
+  for seed in 0..2000 {
+    grammar = RandomGrammar(seed)
+    _ = Parser(grammar.source) catch _ {
+      var rng = random.new(seed)
+      labels = grammar.labels(edit rng)
+      expect Parser(grammar.with_labels(labels, edit rng)) fails GrammarError { .. }
+      continue
+    }
+  }
+}
+
 // Returns why a grammar is refused, or else its gaps.
 fn review(source: Str) -> Text {
   parser = Parser(source) catch error { return "{error}" }
@@ -664,20 +681,18 @@ test "on random grammars, a byte order mark in front changes nothing but the off
   mark = "\u{feff}"
   var tally = Map<Text, Int>()
   for seed in 0..1000 {
-    model = Model(seed)
-    source = model.grammar.source
+    source = RandomGrammar(seed).source
     expect review(mark + source) == review(source)
 
-    var parser = Parser(source) catch _ { continue }
-    var rng = random.new(seed)
-    mistakes = model.mistakes(Machine(source), edit rng)
-    lessons = model.teach(edit parser, mistakes, edit rng)
+    var trial = Trial.of(seed) else continue
+    lessons = teach(edit trial)
+    parser = trial.parser
     marked_samples =
       lessons.map(lesson => Sample { ..lesson.sample, input: mark + lesson.sample.input })
     marked = Parser(mark + source, marked_samples)
     expect marked.audit() == parser.audit()
 
-    for text in mistakes.flat_map(mistake => [mistake.text, copy mistake.text[..mistake.start]]) {
+    for text in trial.texts() {
       marked_text = mark + text
       usual = parser.check(text) else {
         (tree, marked_tree) = (parser.parse(text), parser.parse(marked_text))
@@ -700,13 +715,12 @@ test "on random grammars, a label is refused just at its first member that's nev
   set_time_limit(120s)
   var tally = Map<Text, Int>()
   for seed in 0..2000 {
-    model = Model(seed)
-    machine = Machine(model.grammar.source) catch _ { continue }
-    var rng = random.new(seed), ever_expected = Set<Token>()
-    for mistake in model.mistakes(machine, edit rng) { ever_expected.add_all(mistake.expected) }
+    var trial = Trial.of(seed) else continue
+    var ever_expected = Set<Token>()
+    for mistake in trial.mistakes { ever_expected.add_all(mistake.expected) }
 
-    for label in model.grammar.labels(edit rng) {
-      source = model.grammar.with_labels([label], edit rng)
+    for label in trial.model.grammar.labels(edit trial.rng) {
+      source = trial.model.grammar.with_labels([label], edit trial.rng)
       idle = label.members.first_where(member => not ever_expected.has(member))
       _ = Machine(source) catch error {
         rest = source.lines()[error.line - 1].char_list()[error.column - 1..]
