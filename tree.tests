@@ -1,6 +1,6 @@
 import random
 import ./fixtures { statements }
-import ./random_grammar { Item, RandomGrammar, Symbol }
+import ./models/random_grammar { Item, RandomGrammar, Symbol }
 
 fn printed(source: Str, text: Str) -> Text? { "{try build(Machine(source), text)}" }
 

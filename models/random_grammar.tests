@@ -1,6 +1,6 @@
 // Makes up small grammars, each as a text for the package and as plain data for a model.
 import random
-import ./tokens { Token, quoted }
+import ../tokens { Token, quoted }
 
 // A token, and ways to spell it in an input.
 pub data Word { token: Token, spellings: List<Text> }
