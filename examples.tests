@@ -1,11 +1,6 @@
 import ./fixtures { statements }
+import ./helpers { examples_of }
 import ./lexer { Footprints }
-
-fn examples_of(source: Str) -> List<Text> {
-  machine = Machine(source)
-  writer = ExampleWriter(machine)
-  machine.points.values().map(point => writer.failing_at(point) else "(none)")
-}
 
 test "examples are short, and spell out named tokens" {
   expect examples_of(statements) == [

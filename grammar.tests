@@ -1,9 +1,5 @@
 import ./fixtures { labeled_sums, sum_labels, sums }
-
-fn complaint(source: Str) -> Text {
-  _ = Grammar(source) catch error { return "{error.line}:{error.column} {error.problem}" }
-  "accepted"
-}
+import ./helpers { complaint }
 
 test "literals come before named tokens, and each is listed once" {
   grammar = Grammar("%token NAME = [a-z]+; list = 'of' NAME (',' NAME)* 'of';")

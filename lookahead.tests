@@ -1,10 +1,7 @@
-fn complaint(source: Str) -> Text {
-  _ = Lookahead(Grammar(source)) catch error { return "{error.column} {error.problem}" }
-  "accepted"
-}
+import ./helpers { complaint }
 
 fn conflict(column: Int, rule: Str, token: Str) -> Text {
-  "{column} one token of lookahead isn't enough: in {rule}, {token} could mean two things"
+  "1:{column} one token of lookahead isn't enough: in {rule}, {token} could mean two things"
 }
 
 test "a rule begins with whatever can come first, past its optional parts" {
@@ -41,15 +38,15 @@ test "something optional can't begin like what follows it" {
 
 test "there can only be one way to match nothing" {
   expect complaint(each("a = 'x'? | 'y'?;", "a = ()*;"))
-    == "5 this part of a can match nothing in more than one way"
+    == "1:5 this part of a can match nothing in more than one way"
 }
 
 test "left recursion is refused, even behind something optional" {
-  expect complaint("e = e '+' 'n' | 'n';") == "5 a rule can't begin with itself: e begins with e"
+  expect complaint("e = e '+' 'n' | 'n';") == "1:5 a rule can't begin with itself: e begins with e"
   expect complaint("a = 'x'? b | 'y'; b = a 'z';")
-    == "10 a rule can't begin with itself: a begins with b begins with a"
+    == "1:10 a rule can't begin with itself: a begins with b begins with a"
 }
 
 test "a rule that never ends is refused" {
-  expect complaint("a = 'x' b; b = 'y' b;") == "12 no input can finish b"
+  expect complaint("a = 'x' b; b = 'y' b;") == "1:12 no input can finish b"
 }

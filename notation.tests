@@ -1,10 +1,7 @@
+import ./helpers { complaint }
+
 fn shapes(source: Str) -> List<Shape> {
   read_notation(source).definitions[0].parts.map(part => part.shape)
-}
-
-fn complaint(source: Str) -> Text {
-  _ = read_notation(source) catch error { return "{error.line}:{error.column} {error.problem}" }
-  "accepted"
 }
 
 test "each definition has a role and a name, and comments are skipped" {

@@ -1,4 +1,5 @@
 import ./fixtures { blocks, labeled_sums, statements, sum_labels, sums }
+import ./helpers { complaint, examples_of, narrow, report }
 
 const no_semicolon = Sample { input: "let a = 1", message: "end the statement with ;" }
 const extra_bracket = Sample { input: "let a = 1);", message: "this ) closes nothing" }
@@ -53,10 +54,6 @@ test "a message is used as it was given, even if it's empty" {
   message = each("", " \{x}\n")
   expect Parser(statements, [Sample { input: "print", message }]).check("print ;")?.message
     == message
-}
-
-fn report(parser: Parser, text: Str) -> Text {
-  "{parser.check(text) else panic("the text is valid")}"
 }
 
 test "blanks are filled from the failure that's reported, and the sample keeps them" {
@@ -215,10 +212,6 @@ test "a grammar that accepts every text has a gap that no sample can close" {
   expect parser.audit().map(gap => (gap.point.column, gap.example is none)) == [(25, true)]
 }
 
-fn narrow(input: Str, message: Str, entries: List<Text> = []) -> Sample {
-  Sample { input, message, scope: :narrow(entries) }
-}
-
 const keyword = Sample { input: "let if", message: "<found> is a keyword", scope: :narrow(["let"]) }
 
 test "a narrow sample speaks for the token that it found and those that it lists" {
@@ -307,16 +300,16 @@ test "valid input and a conflict are reported before a bad entry" {
 
 test "samples that fail identically with one message are all kept, each for its own tokens" {
   first = narrow("let if", "bad name")
-  listing = narrow("let   if", "bad name", ["="])
+  with_list = narrow("let   if", "bad name", ["="])
   general = Sample { input: "let  if", message: "bad name" }
   var parser = Parser(blocks, [first])
   expect parser.add(Sample { ..general, message: "other" }) fails :conflict(_)
   parser.add(general)
-  parser.add(listing)
+  parser.add(with_list)
   expect report(parser, each("let if", "let 1", "let =")) == "1:5: bad name"
   expect parser.check("let if")?.sample == first
   expect parser.check("let 1")?.sample == general
-  expect parser.check("let =")?.sample == listing
+  expect parser.check("let =")?.sample == with_list
   expect parser.audit().size == 9
 }
 
@@ -443,26 +436,20 @@ test "a conflict is refused in the same words, with labels or without" {
   panic("the samples were accepted")
 }
 
-fn complaint(source: Str) -> Text {
-  _ = Parser(source) catch error { return "{error}" }
-  "accepted"
-}
-
 const assignments = "p = (NAME '=' NAME '\\n')*;\n%token NAME = [a-z]+;"
 const skip_runs = `%skip = [ \t\r\n]+;`
 
 test "a grammar is refused if %skip could swallow a line break that's a token" {
   reason = "could be skipped, since %skip matches a longer run of whitespace that holds it"
-  expect complaint("{assignments}\n{skip_runs}")
-    == "grammar line 3, column 1: the token \"\\n\" {reason}"
+  expect complaint("{assignments}\n{skip_runs}") == "3:1 the token \"\\n\" {reason}"
   expect complaint("{assignments.replace(`'\n'`, "NL")}\n{skip_runs}\n%token NL = '\\n' | ';';")
-    == "grammar line 3, column 1: the token NL {reason}"
+    == "3:1 the token NL {reason}"
 }
 
 test "the token that's named is from a shortest run, even if no rule uses it" {
   tokens = `r = "x"; %token TWO = "\n\n"; %token ONE = "\n";`
   expect complaint(tokens + "\n" + `%skip = [ \n]+;`)
-    .starts_with("grammar line 2, column 1: the token ONE could be skipped")
+    .starts_with("2:1 the token ONE could be skipped")
 }
 
 test "any other fault of a grammar is reported before a line break that could be skipped" {
@@ -484,30 +471,25 @@ test "a comment may still hold a line break, and a run of whitespace where none 
   expect Parser("{sums}\n{skip_runs}").check("let a = \r\n\n 1;") is none
 }
 
-fn examples_in(parser: Parser) -> List<Text> {
-  parser.audit().map(gap => gap.example else "(none)")
-}
-
 test "an example isn't padded with spaces that would be tokens" {
-  expect examples_in(Parser(`set = "[" (CHAR ("-" CHAR)?)+ "]"; %token CHAR = [^]; %skip = ;`))
+  expect examples_of(`set = "[" (CHAR ("-" CHAR)?)+ "]"; %token CHAR = [^]; %skip = ;`)
     == ["", "[", "[a-", "[a", "[a]a"]
-  expect examples_in(Parser(`p = "x" " " "y"; %skip = ;`)) == ["", "x", "x ", "x yx"]
+  expect examples_of(`p = "x" " " "y"; %skip = ;`) == ["", "x", "x ", "x yx"]
 }
 
 test "an example isn't padded with spaces that would be part of a token" {
   source = `p = "cp" SP WORD SP WORD; %token SP = " "+; %token WORD = [a-z]+; %skip = ;`
-  expect examples_in(Parser(source)) == ["", "cp", "cp ", "cp a", "cp a ", "cp a a "]
+  expect examples_of(source) == ["", "cp", "cp ", "cp a", "cp a ", "cp a a "]
 }
 
 test "an example isn't padded when its wrong token is changed" {
-  var parser = Parser(`row = CELL "," CELL "," CELL "\n"; %token CELL = [^,\n]+; %skip = ;`)
-  expect examples_in(parser) == ["", "a", "a,", "a,a", "a,a,", "a,a,a", "a,a,a\na"]
-  parser.add(narrow("a,a", "too few cells"))
-  expect examples_in(parser)[3] == "a,a\n"
+  source = `row = CELL "," CELL "," CELL "\n"; %token CELL = [^,\n]+; %skip = ;`
+  expect examples_of(source) == ["", "a", "a,", "a,a", "a,a,", "a,a,a", "a,a,a\na"]
+  expect examples_of(source, [narrow("a,a", "too few cells")])[3] == "a,a\n"
 }
 
 test "a gap keeps a padded example if nothing keeps its tokens exactly apart" {
-  expect examples_in(Parser(`r = N " "? N "x"; %token N = [0-9]+; %skip = ;`))[2] == "0 0"
+  expect examples_of(`r = N " "? N "x"; %token N = [0-9]+; %skip = ;`)[2] == "0 0"
 }
 
 const mark = "\u{feff}"
@@ -551,38 +533,38 @@ test "a byte order mark at the start of a grammar is passed over" {
   parser = Parser(mark + sums, [Sample { ..unclosed_block, scope: :general }])
   expect parser.points() == Parser(sums).points()
   expect report(parser, "{mark}if b \{") == "1:7: the block at 1:6 is never closed"
-  expect complaint("{mark}r = a;") == "grammar line 1, column 5: a isn't defined"
-  expect complaint("{mark}{mark}r = 'a';") == "grammar line 1, column 1: expected a name"
+  expect complaint("{mark}r = a;") == "1:5 a isn't defined"
+  expect complaint("{mark}{mark}r = 'a';") == "1:1 expected a name"
 }
 
 test "a gap keeps its example if a byte order mark is the only wrong token left" {
   any = `%token ANY = [^\u{feff}];`
-  expect examples_in(Parser("r = ANY*; {any}")) == ["{mark}{mark}"]
-  expect examples_in(Parser("r = ANY; {any}", [narrow("", "empty")]))[0] == "{mark}{mark}"
+  expect examples_of("r = ANY*; {any}") == ["{mark}{mark}"]
+  expect examples_of("r = ANY; {any}", [narrow("", "empty")])[0] == "{mark}{mark}"
 }
 
 // Here a name may have capitals, so NUMBER is one.
 const mixed_case_sums = sums.replace("[a-z]+", "[A-Za-z]+")
 
-fn refusal(source: Str, entries: List<Text>) -> Text {
-  _ = Parser(source, [narrow("}", "stray <found>", entries)]) catch error { return "{error}" }
-  "accepted"
-}
+// A sample for any of these grammars, whose entries are all that matters.
+fn listing(entries: List<Text>) -> Sample { narrow("}", "stray <found>", entries) }
 
 test "a sample is refused for listing a token's name that reads as another named token" {
   var parser = Parser(mixed_case_sums)
-  expect parser.add(narrow("}", "stray <found>", ["NUMBER"])) fails :bad_entry(_)
+  expect parser.add(listing(["NUMBER"])) fails :bad_entry(_)
   expect report(parser, "x") == `1:1: expected "let", "if" or the end of the input, but found NAME`
-  expect refusal(mixed_case_sums, ["NUMBER"])
+  expect complaint(mixed_case_sums, [listing(["NUMBER"])])
     == `the sample "}" lists "NUMBER", which reads as NAME: list a spelling of the token NUMBER, and not its name`
 
-  parser.add(narrow("}", "stray <found>", ["NAME", "1"]))
+  parser.add(listing(["NAME", "1"]))
   expect report(parser, "x") == `1:1: stray "x"` and report(parser, "7") == `1:1: stray "7"`
 }
 
 test "a token's name ranks with the other bad entries" {
-  expect refusal(mixed_case_sums, ["x", "NUMBER", "a b"]) == refusal(mixed_case_sums, ["NUMBER"])
-  expect refusal(mixed_case_sums, ["x", "a b", "NUMBER"]) == refusal(mixed_case_sums, ["a b"])
+  expect complaint(mixed_case_sums, [listing(["x", "NUMBER", "a b"])])
+    == complaint(mixed_case_sums, [listing(["NUMBER"])])
+  expect complaint(mixed_case_sums, [listing(["x", "a b", "NUMBER"])])
+    == complaint(mixed_case_sums, [listing(["a b"])])
 
   var parser = Parser(mixed_case_sums, [keyword])
   expect parser.add(narrow("let a = 1;", "wrong", ["NUMBER"])) fails :valid(_)
@@ -591,24 +573,25 @@ test "a token's name ranks with the other bad entries" {
 
 test "a parser reports the first sample that's refused" {
   source = `r = "a" "b";`
-  (listing, valid) = (narrow("a", "wrong", ["a b"]), Sample { input: "a b", message: "wrong" })
-  bad = BadEntry { sample: listing, entry: "a b" }
-  expect Parser(source, [listing, valid]) fails Refusal.bad_entry(bad)
+  (with_list, valid) = (narrow("a", "wrong", ["a b"]), Sample { input: "a b", message: "wrong" })
+  bad = BadEntry { sample: with_list, entry: "a b" }
+  expect Parser(source, [with_list, valid]) fails Refusal.bad_entry(bad)
   expect "{Refusal.bad_entry(bad)}" == `the sample "a" lists "a b", which isn't exactly one token`
-  expect Parser(source, [valid, listing]) fails Refusal.valid(valid)
+  expect Parser(source, [valid, with_list]) fails Refusal.valid(valid)
   expect "{Refusal.valid(valid)}" == `the sample "a b" is valid input`
 }
 
 test "a name may be listed if it reads as a quoted token or a stray, or is a rule's" {
   source = "r = 'NUMBER' NAME; %token NAME = [A-Za-z]+; %token NUMBER = [0-9]+; %token _ = '-';"
-  expect refusal(source, [each("NUMBER", "_", "r")]) == "accepted"
-  expect refusal(sums, ["NUMBER"]) == `the sample "}" lists "NUMBER", which isn't exactly one token`
+  expect complaint(source, [listing([each("NUMBER", "_", "r")])]) == "accepted"
+  expect complaint(sums, [listing(["NUMBER"])])
+    == `the sample "}" lists "NUMBER", which isn't exactly one token`
 }
 
 test "a label can't have a token that's only there to recognize a mistake" {
   source = "{sums}\n%token AND = '&&';\n" + `%label "an operator" = "+" "-" "*"`
   expect complaint("{source} AND;")
-    == "grammar line 9, column 36: no rule uses AND, so it's never expected, and its label could never be shown"
+    == "9:36 no rule uses AND, so it's never expected, and its label could never be shown"
   expect report(Parser("{source};"), "let a = 1 && 2;")
     == `1:11: expected ";" or an operator, but found AND`
 }
