@@ -6,7 +6,7 @@ import ./notation { Definition, Part, read_notation }
 import ./problems { GrammarError, Problem }
 import ./tokens { Token, byte_order_mark }
 
-const default_skip = `%skip = [ \t\r\n];`
+const default_skip: List<Part> = read_notation(`%skip = [ \t\r\n];`).definitions[0].parts
 
 // A `token` is a position in `Grammar.tokens`, which is called its kind, and a `call` is a position
 // in `Grammar.rules`. The other cases hold positions in `Grammar.nodes`.
@@ -27,8 +27,9 @@ pub type Grammar {
   pub readonly rules: List<Rule>,
   // The last three are a call of the first rule, the end of the input, and those two in sequence.
   pub readonly nodes: List<Node>,
-  // Its patterns are numbered like `tokens`, but the last one matches what's skipped.
+  // It reports a token by its kind, and what's skipped as `skip_pattern`.
   pub readonly lexer: Lexer,
+  pub readonly skip_pattern: Size,
   // Where %skip is defined, if it is.
   skip_offset: Size?,
 }
@@ -41,12 +42,7 @@ pub fn Grammar.new(text: Str) -> Grammar fails GrammarError {
   rule_definitions = definitions.filter(definition => definition.role == :rule)
   first_rule = rule_definitions.first() else fail GrammarError.at(source, 0, :no_rules)
 
-  var kinds = Map<Token, Size>(), patterns = List<List<Part>>()
-  for (token, pattern) in token_patterns(definitions) {
-    kinds[token] = patterns.size
-    patterns.push(pattern)
-  }
-
+  Lexicon { kinds, patterns, skip } = Lexicon(definitions)
   var names = Names { kinds, rules: Map() }
   for index, definition in rule_definitions { names.rules[definition.name] = index }
 
@@ -62,7 +58,7 @@ pub fn Grammar.new(text: Str) -> Grammar fails GrammarError {
 
   start = nodes.size
   nodes.push(Node { shape: :call(0), rule: 0, offset: first_rule.offset })
-  nodes.push(Node { shape: :token(patterns.size - 1), rule: 0, offset: first_rule.end })
+  nodes.push(Node { shape: :token(names.kinds[:end]), rule: 0, offset: first_rule.end })
   nodes.push(Node { shape: :sequence([start, start + 1]), rule: 0, offset: first_rule.offset })
 
   tokens = names.kinds.keys()
@@ -78,7 +74,8 @@ pub fn Grammar.new(text: Str) -> Grammar fails GrammarError {
     kinds: names.kinds,
     rules,
     nodes,
-    lexer: Lexer(patterns),
+    skip_pattern: patterns.size,
+    lexer: Lexer(patterns + [skip]),  // Any token beats %skip in a tie.
     skip_offset: definitions.first_where(definition => definition.role == :skip)?.offset,
   }
 
@@ -90,14 +87,19 @@ pub fn Grammar.new(text: Str) -> Grammar fails GrammarError {
 pub fn Grammar.start_node(self) -> Size { @nodes.size - 3 }
 pub fn Grammar.end_node(self) -> Size { @nodes.size - 2 }
 pub fn Grammar.root_node(self) -> Size { @nodes.size - 1 }
+
+// The kind of the end of the input.
 pub fn Grammar.end_kind(self) -> Size { @tokens.size - 1 }
+
+// The kind of every stray character. It's after all of `tokens`, so no node can begin with it.
+pub fn Grammar.stray_kind(self) -> Size { @tokens.size }
 
 // Returns tokens in the order in which they're expected, and then stray characters by code point.
 pub fn Grammar.in_order(self, tokens: Set<Token>) -> List<Token> {
   claim every token: Token { result.has(token) == tokens.has(token) }
 
   tokens.keys().sorted_by(token => match token {
-    :stray(character) => @tokens.size + Int(character)
+    :stray(character) => @stray_kind() + Int(character)
     else => @kinds[token]
   })
 }
@@ -155,24 +157,33 @@ fn check_names(source: Str, definitions: [Definition]) fails GrammarError {
   }
 }
 
-// Returns the tokens in the order in which they win ties, so that a keyword beats a name. What's
-// skipped comes last, and borrows the place of `end`, which needs no pattern.
-fn token_patterns(definitions: [Definition]) -> List<(Token, List<Part>)> fails GrammarError {
-  var spellings = Set<Text>(), literals = List<(Token, List<Part>)>()
-  var named = List<(Token, List<Part>)>(), skip = read_notation(default_skip).definitions[0].parts
+// A grammar's tokens with their kinds, and the patterns that find them. A token's pattern has the
+// number of its kind. The end of the input needs no pattern, and what's skipped is no token.
+type Lexicon { kinds: Map<Token, Size>, patterns: List<List<Part>>, skip: List<Part> }
+
+// Numbers the tokens in the order in which they win ties, so that a keyword beats a name.
+fn Lexicon.new(definitions: [Definition]) -> Lexicon {
+  skip = definitions.first_where(definition => definition.role == :skip)?.parts else default_skip
+  var lexicon = Lexicon { kinds: Map(), patterns: [], skip }
   for definition in definitions {
-    match definition.role {
-      :rule => for part in definition.parts {
-        if part.shape is :literal(spelling) and spellings.add(spelling) {
-          literals.push((:literal(spelling), [part]))
-        }
-      }
-      :token => named.push((:named(definition.name), definition.parts))
-      :skip => skip = definition.parts
+    if definition.role != :rule { continue }
+    for part in definition.parts {
+      if part.shape is :literal(spelling) { lexicon.add(:literal(spelling), [part]) }
     }
   }
 
-  literals + named + [(Token.end, skip)]
+  for definition in definitions {
+    if definition.role == :token { lexicon.add(:named(definition.name), definition.parts) }
+  }
+
+  lexicon.kinds[:end] = lexicon.patterns.size
+  lexicon
+}
+
+fn Lexicon.add(edit self, take token: Token, pattern: [Part]) {
+  if @kinds.has(token) { return }
+  @kinds[token] = @patterns.size
+  @patterns.push(pattern)
 }
 
 type Names { kinds: Map<Token, Size>, rules: Map<Text, Size> }
@@ -220,7 +231,7 @@ fn Grammar.check_rules_are_used(self) fails GrammarError {
 pub fn Grammar.check_skip(self) fails GrammarError {
   // The default skips one character at a time, which can't hold a token without being one.
   offset = @skip_offset else return
-  if @lexer.swallowed_line_break(@end_kind()) is some(kind) {
+  if @lexer.swallowed_line_break(@skip_pattern) is some(kind) {
     fail @error_at(offset, :skipped_token(@tokens[kind]))
   }
 }

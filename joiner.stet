@@ -10,8 +10,7 @@ const usual_separators: List<Text> = [" ", "", "\n", "\t"]
 pub type Joiner { machine: read Machine, separators: List<Text> }
 
 pub fn Joiner.new(machine: Machine) -> Joiner {
-  // The pattern in the place of the end of the input is the one for what's skipped.
-  skipped = machine.grammar.lexer.variants(machine.grammar.end_kind())
+  skipped = machine.grammar.lexer.variants(machine.grammar.skip_pattern)
   Joiner { machine, separators: usual_separators + skipped }
 }
 

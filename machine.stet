@@ -30,7 +30,7 @@ pub fn Failure.position(self, text: Str, offset: Size) -> Position {
   scan.position(text[@origin..], offset - @origin)
 }
 
-// A token in the text. A stray character has a kind that's past the end of the grammar's tokens.
+// A token in the text. Its kind is a position in `Grammar.tokens`, or else `Grammar.stray_kind`.
 pub data Lexeme { kind: Size, start: Size, end: Size } where start <= end
 
 // `opened` has a rule, and the offset of the next token.
@@ -160,15 +160,14 @@ pub fn Machine.origin(self, text: Str) -> Size {
   if not text.starts_with(byte_order_mark) { return 0 }
   var footprints = Footprints {}
   first = @lexeme_at(text, 0, edit footprints)
-  if first.start == 0 and first.kind == @grammar.tokens.size { first.end } else { 0 }
+  if first.start == 0 and first.kind == @grammar.stray_kind() { first.end } else { 0 }
 }
 
 // Returns the first token at or after an offset.
 pub fn Machine.lexeme_at(self, text: Str, offset: Size, edit footprints: Footprints) -> Lexeme {
   var start = offset
   while @grammar.lexer.longest_match(text, start, edit footprints) is some(found) {
-    // The pattern in the place of the end of the input is the one for what's skipped.
-    if found.pattern != @grammar.end_kind() {
+    if found.pattern != @grammar.skip_pattern {
       return Lexeme { kind: found.pattern, start, end: found.end }
     }
 
@@ -176,7 +175,7 @@ pub fn Machine.lexeme_at(self, text: Str, offset: Size, edit footprints: Footpri
   }
 
   match text.bytes.decode_char(start) {
-    some((_, width)) => Lexeme { kind: @grammar.tokens.size, start, end: start + width }
+    some((_, width)) => Lexeme { kind: @grammar.stray_kind(), start, end: start + width }
     none => Lexeme { kind: @grammar.end_kind(), start, end: start }
   }
 }
@@ -189,7 +188,8 @@ pub fn Machine.sole_token(self, text: Str) -> Token? {
 }
 
 fn Machine.token_of(self, lexeme: Lexeme, text: Str) -> Token {
-  @grammar.tokens.get(lexeme.kind) else :stray(text[lexeme.start..lexeme.end].char_list()[0])
+  if lexeme.kind != @grammar.stray_kind() { return @grammar.tokens[lexeme.kind] }
+  :stray(text[lexeme.start..lexeme.end].char_list()[0])
 }
 
 fn Machine.situation(self, node: Size, tasks: [Task], passed: [Size], found: Token) -> Situation {
