@@ -2,6 +2,7 @@
 import graph { Graph }
 import ./labels { Label, resolve_labels }
 import ./lexer { Lexer }
+import ./line_breaks { swallowed_line_break }
 import ./notation { Definition, Part, read_notation }
 import ./problems { GrammarError, Problem }
 import ./tokens { Token, byte_order_mark }
@@ -231,7 +232,7 @@ fn Grammar.check_rules_are_used(self) fails GrammarError {
 pub fn Grammar.check_skip(self) fails GrammarError {
   // The default skips one character at a time, which can't hold a token without being one.
   offset = @skip_offset else return
-  if @lexer.swallowed_line_break(@skip_pattern) is some(kind) {
+  if swallowed_line_break(@lexer, @skip_pattern) is some(kind) {
     fail @error_at(offset, :skipped_token(@tokens[kind]))
   }
 }

@@ -1,8 +1,10 @@
 // Finds the longest match among several patterns, with one deterministic automaton for them all.
+// Its states also give the short spellings that examples are made from.
 import ./notation { Part, Range, last_code_point }
 
-const dead_state = 0
-const start_state = 1
+// No match goes on from the dead state.
+pub const dead_state = 0
+pub const start_state = 1
 
 // How many bytes apart a search leaves its footprints.
 const footprint_spacing = 64
@@ -12,8 +14,6 @@ const surrogates = Range { low: 0xd800, high: 0xdfff }
 
 // Examples use the earliest of these that will do.
 const readable_characters = "abcdefghijklmnopqrstuvwxyz0123456789ABCDEFGHIJKLMNOPQRSTUVWXYZ_?@$ "
-
-const whitespace = " \t\r\n"
 
 pub type Lexer {
   alphabet: Alphabet,
@@ -80,44 +80,11 @@ pub fn Lexer.empty_pattern(self) -> Size? { @accepted[start_state] }
 // Returns whether there's any text for which this pattern is the one that wins.
 pub fn Lexer.can_find(self, pattern: Size) -> Bool { @accepted.has(pattern) }
 
-// How much of a match inside a longer text has been read. `inside` has that match's own state, and
-// whether it has had a line break. `after` has its pattern.
-type InnerMatch = before | inside(u32, Bool) | after(Size)
+// Returns the pattern that wins for a text which stops in this state.
+pub fn Lexer.winner(self, state: u32) -> Size? { @accepted[state] }
 
-// Looks at the runs of whitespace for which `skip` wins. Returns another pattern that wins for a
-// part of one, if that part has a line break.
-pub fn Lexer.swallowed_line_break(self, skip: Size) -> Size? {
-  var queue = Deque<(u32, InnerMatch)>(), seen = Set<(u32, InnerMatch)>()
-  queue.push_back((start_state, :before))
-  while queue.pop_front() is some((state, inner)) {
-    if @accepted[state] == skip and inner is :after(pattern) and pattern != skip { return pattern }
-    for byte in whitespace.bytes {
-      next = @next_state(state, @alphabet.ascii_bands[byte])
-      if next == dead_state { continue }
-      for further in @advance(inner, byte) {
-        if seen.add((next, further)) { queue.push_back((next, further)) }
-      }
-    }
-  }
-
-  none
-}
-
-// Returns each way for an inner match to go on with an ASCII character. It may begin anywhere, and
-// end wherever it's whole and has had a line break.
-fn Lexer.advance(self, inner: InnerMatch, byte: u8) -> List<InnerMatch> {
-  (state, had_break) = match inner {
-    :before => (u32(start_state), false)
-    :inside(reached, has_had_break) => (reached, has_had_break)
-    :after(_) => return [inner]
-  }
-
-  next = @next_state(state, @alphabet.ascii_bands[byte])
-  has_break = had_break or byte == '\n'
-  var ways: List<InnerMatch> = [:inside(next, has_break)]
-  if has_break and @accepted[next] is some(pattern) { ways.push(:after(pattern)) }
-  if inner == :before { ways.push(:before) }
-  ways
+pub fn Lexer.state_after_ascii(self, state: u32, byte: u8) -> u32 {
+  @next_state(state, @alphabet.ascii_bands[byte])
 }
 
 // Returns one character for each set of characters that the patterns treat alike, leaving out

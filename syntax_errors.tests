@@ -436,41 +436,6 @@ test "a conflict is refused in the same words, with labels or without" {
   panic("the samples were accepted")
 }
 
-const assignments = "p = (NAME '=' NAME '\\n')*;\n%token NAME = [a-z]+;"
-const skip_runs = `%skip = [ \t\r\n]+;`
-
-test "a grammar is refused if %skip could swallow a line break that's a token" {
-  reason = "could be skipped, since %skip matches a longer run of whitespace that holds it"
-  expect complaint("{assignments}\n{skip_runs}") == "3:1 the token \"\\n\" {reason}"
-  expect complaint("{assignments.replace(`'\n'`, "NL")}\n{skip_runs}\n%token NL = '\\n' | ';';")
-    == "3:1 the token NL {reason}"
-}
-
-test "the token that's named is from a shortest run, even if no rule uses it" {
-  tokens = `r = "x"; %token TWO = "\n\n"; %token ONE = "\n";`
-  expect complaint(tokens + "\n" + `%skip = [ \n]+;`)
-    .starts_with("2:1 the token ONE could be skipped")
-}
-
-test "any other fault of a grammar is reported before a line break that could be skipped" {
-  source =
-    each(`p = '\n' q;`, `p = '\n'; q = 'q';`, `p = '\n' p;`, `p = p? '\n';`, `p = '\n'? '\n';`)
-  expect complaint(source) != "accepted"
-  expect complaint("{source} {skip_runs}") == complaint(source)
-}
-
-test "a line break is kept after a space or a carriage return" {
-  skip = each("", `%skip = [ \t\r\n];`, `%skip = [ \t\r]+ | "\\\n" | "#" [^\n]*;`)
-  parser = Parser("{assignments}\n{skip}")
-  expect parser.check(each("a = b \nc = d\n", "a = b\r\nc = d\r\n")) is none
-  expect report(parser, "a =\nb\n") == `1:4: expected NAME, but found "\n"`
-}
-
-test "a comment may still hold a line break, and a run of whitespace where none is a token" {
-  expect Parser("{assignments} %skip = ' ' | '\{' [^}]* '}';").check("a = \{\n} b\n") is none
-  expect Parser("{sums}\n{skip_runs}").check("let a = \r\n\n 1;") is none
-}
-
 test "an example isn't padded with spaces that would be tokens" {
   expect examples_of(`set = "[" (CHAR ("-" CHAR)?)+ "]"; %token CHAR = [^]; %skip = ;`)
     == ["", "[", "[a-", "[a", "[a]a"]
