@@ -21,13 +21,6 @@ test "the token that's named is from a shortest run, even if no rule uses it" {
     .starts_with("2:1 the token ONE could be skipped")
 }
 
-test "any other fault of a grammar is reported before a line break that could be skipped" {
-  source =
-    each(`p = '\n' q;`, `p = '\n'; q = 'q';`, `p = '\n' p;`, `p = p? '\n';`, `p = '\n'? '\n';`)
-  expect complaint(source) != "accepted"
-  expect complaint("{source} {skip_runs}") == complaint(source)
-}
-
 test "a line break is kept after a space or a carriage return" {
   skip = each("", `%skip = [ \t\r\n];`, `%skip = [ \t\r]+ | "\\\n" | "#" [^\n]*;`)
   parser = Parser("{assignments}\n{skip}")

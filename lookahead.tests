@@ -1,3 +1,4 @@
+import ./checks { read_grammar }
 import ./helpers { complaint }
 
 fn conflict(column: Int, rule: Str, token: Str) -> Text {
@@ -5,8 +6,7 @@ fn conflict(column: Int, rule: Str, token: Str) -> Text {
 }
 
 test "a rule begins with whatever can come first, past its optional parts" {
-  grammar = Grammar("a = b 'y'* 'z' 'w'; b = 'x' | ;")
-  lookahead = Lookahead(grammar)
+  (grammar, lookahead) = read_grammar("a = b 'y'* 'z' 'w'; b = 'x' | ;")
   first = lookahead.first[grammar.start_node()].list().map(kind => "{grammar.tokens[kind]}")
   expect first.join(" ") == `"y" "z" "x"`
   expect grammar.rules.map(rule => lookahead.can_be_empty[rule.body]) == [false, true]

@@ -2,6 +2,7 @@
 // the text can nest to any depth.
 import bitset { BitSet }
 import scan { LineIndex, Position }
+import ./checks { read_grammar }
 import ./grammar { Grammar }
 import ./lexer { Footprints }
 import ./lookahead { Lookahead }
@@ -39,9 +40,7 @@ pub type Event = opened(Size, Size) | consumed(Lexeme) | closed
 type Task = match_node(Size) | close_rule(Size)
 
 pub fn Machine.new(source: Str) -> Machine fails GrammarError {
-  grammar = Grammar(source)
-  lookahead = Lookahead(grammar)
-  grammar.check_skip()  // Any other fault is reported first.
+  (grammar, lookahead) = read_grammar(source)
   lines = LineIndex(grammar.source)
   var points = Map<Size, Point>()
   for node in failure_nodes(grammar, lookahead).sorted_by(node => grammar.nodes[node].offset) {

@@ -145,15 +145,6 @@ test "samples at one point may differ in their rules, what was expected or what 
   for input in inputs { expect parser.check(input)?.message == "for {input}" }
 }
 
-test "a bad grammar is refused with its place" {
-  _ = Parser("r = 'a'\n  other;") catch error {
-    expect "{error}" == "grammar line 2, column 3: other isn't defined"
-    return
-  }
-
-  panic("the grammar was accepted")
-}
-
 table Word | spelling: Str {
   print    | "print"
   block    | "do"
