@@ -140,7 +140,7 @@ pub fn Parser.new(grammar: Str, samples: [Sample] = []) -> Parser fails GrammarE
   claim if Machine(grammar) returns machine and fails {
     any sample in samples {
       machine.failure(sample.input) is none
-        or sample.entries().any(entry => is_bad_entry(machine, entry, machine.sole_token(entry)))
+        or sample.entries().any(entry => is_bad_entry(machine, entry))
         or any other in samples {
           other.message != sample.message
             and machine.failure(other.input)?.situation == machine.failure(sample.input)?.situation
@@ -159,9 +159,7 @@ pub fn Parser.add(edit self, sample: Sample) fails Refusal {
   spec is_valid = (old self).machine.failure(sample.input) is none
   spec has_conflict =
     (old self).recorded_message(sample.input) is some(message) and message != sample.message
-  spec first_bad = sample.entries().find_where(
-    entry => is_bad_entry((old self).machine, entry, (old self).machine.sole_token(entry))
-  )
+  spec first_bad = sample.entries().find_where(entry => is_bad_entry((old self).machine, entry))
 
   claim fails == (is_valid or has_conflict or first_bad is not none)
   claim if fails { identical(self, old self) }
@@ -204,7 +202,11 @@ pub fn Parser.add(edit self, sample: Sample) fails Refusal {
   }
 
   var listed = List<Token>()
-  for entry in sample.entries() {
+  for index, entry in sample.entries() {
+    // Without this step, the proof of Parser's first claim takes a long search.
+    invariant listed.size == index
+      and every at in 0..index { @machine.sole_token(sample.entries()[at]) == listed[at] }
+
     token = @machine.sole_token(entry) else fail :bad_entry(BadEntry { sample, entry })
 
     // The audit prints tokens by their names, so an author may well list one.
@@ -264,7 +266,8 @@ pub fn Parser.check(self, text: Str) -> SyntaxError? {
     }
   }
 
-  // A token that a record lists comes from one of its sample's entries.
+  // The proof of the claim about narrow samples needs this step: a token that a record lists comes
+  // from one of its sample's entries.
   prove every record in @catalog.records {
     every token in record.listed {
       any entry in record.sample.entries() { @machine.sole_token(entry) == token }
@@ -273,7 +276,8 @@ pub fn Parser.check(self, text: Str) -> SyntaxError? {
 
   failure = try @machine.failure(text)
 
-  // Further down, this would take the longer search.
+  // The proof of the claim about `points` needs this step. It comes before the message is worded,
+  // where the prover has far fewer paths to follow.
   prove @points().has(failure.situation.point)
   sample: Sample? = @catalog.closest(failure.situation).map(at => @catalog.records[at].sample)
   position = failure.position(text, failure.start)
@@ -313,10 +317,6 @@ pub fn Parser.points(self) -> List<Point> {
 
 // Returns the failure points that have no general sample yet, in the order of the grammar's text.
 pub fn Parser.audit(self) -> List<Gap> {
-  claim every point: Point {
-    result.any(gap => gap.point == point) == (@points().has(point) and not @catalog.covers(point))
-  }
-
   claim result.map(gap => gap.point) == @points().filter(point => not @catalog.covers(point))
   claim every gap in result {
     if gap.example is some(text) {
@@ -353,7 +353,8 @@ pub spec fn Parser.recorded_message(self, text: Str) -> Text? {
 }
 
 // Whether an entry is no token, or is the name of one named token but reads as another.
-spec fn is_bad_entry(machine: Machine, entry: Text, read_as: Token?) -> Bool {
+spec fn is_bad_entry(machine: Machine, entry: Text) -> Bool {
+  read_as = machine.sole_token(entry)
   read_as is none
     or (machine.grammar.kinds.has(:named(entry))
       and read_as is some(:named(name))

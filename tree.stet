@@ -8,11 +8,12 @@ import ./tokens
 pub type Tree { grammar: read Grammar, text: Str, entries: List<Entry> }
 
 // `after` is the position of the first later entry that isn't inside this one.
-type Entry { label: Label, start: Size, end: Size, after: Size }
+type Entry { symbol: Symbol, start: Size, end: Size, after: Size }
   // Otherwise `Node.source` would panic.
   claim @start <= @end
 
-type Label = rule(u32) | token(u32)
+// A position in the grammar's rules, or a token's kind.
+type Symbol = rule(u32) | token(u32)
 
 // A rule or a token in a tree. Groups and repetitions have no nodes of their own.
 pub type Node { tree: read Tree, index: Size }
@@ -23,11 +24,11 @@ pub fn build(machine: Machine, text: Str) -> Tree? {
   failure = machine.run(text, reports_empty: true, report: event => match event {
     :opened(rule, start) => {
       open.push(entries.size)
-      entries.push(Entry { label: :rule(u32(rule)), start, end: start, after: 0 })
+      entries.push(Entry { symbol: :rule(u32(rule)), start, end: start, after: 0 })
     }
     :consumed(lexeme) => {
-      label = Label.token(u32(lexeme.kind))
-      entries.push(Entry { label, start: lexeme.start, end: lexeme.end, after: entries.size + 1 })
+      symbol = Symbol.token(u32(lexeme.kind))
+      entries.push(Entry { symbol, start: lexeme.start, end: lexeme.end, after: entries.size + 1 })
       consumed_to = lexeme.end
     }
     :closed => {
@@ -45,7 +46,7 @@ pub fn Tree.root(self) -> Node { Node { tree: self, index: 0 } }
 
 // Returns the name of the rule or the %token, or none for a token that's quoted in a rule.
 pub fn Node.name(self) -> Str? {
-  match @tree.entries[@index].label {
+  match @tree.entries[@index].symbol {
     :rule(rule) => @tree.grammar.rules[rule].name
     :token(kind) => if @tree.grammar.tokens[kind] is :named(name) { name } else { none }
   }
@@ -73,7 +74,7 @@ Tree is Shown {
     var output = "", open = List<Size>()
     for index, entry in @entries {
       if index > 0 { output.push(' ') }
-      match entry.label {
+      match entry.symbol {
         :rule(rule) => {
           output.add("({@grammar.rules[rule].name}")
           open.push(entry.after)
