@@ -1,5 +1,5 @@
 import ./fixtures { statements }
-import ./helpers { examples_of }
+import ./helpers { examples_of, narrow }
 import ./lexer { Footprints }
 
 test "examples are short, and spell out named tokens" {
@@ -47,6 +47,21 @@ test "tokens that need different separators each get their own" {
   expect examples_of(source)[4] == "def a \nend"
 }
 
+test "an example isn't padded with spaces that would be tokens" {
+  expect examples_of(`set = "[" (CHAR ("-" CHAR)?)+ "]"; %token CHAR = [^]; %skip = ;`)
+    == ["", "[", "[a-", "[a", "[a]a"]
+  expect examples_of(`p = "x" " " "y"; %skip = ;`) == ["", "x", "x ", "x yx"]
+}
+
+test "an example isn't padded with spaces that would be part of a token" {
+  source = `p = "cp" SP WORD SP WORD; %token SP = " "+; %token WORD = [a-z]+; %skip = ;`
+  expect examples_of(source) == ["", "cp", "cp ", "cp a", "cp a ", "cp a a "]
+}
+
+test "a gap keeps a padded example if nothing keeps its tokens exactly apart" {
+  expect examples_of(`r = N " "? N "x"; %token N = [0-9]+; %skip = ;`)[2] == "0 0"
+}
+
 // Returns the example for the point where a text fails, if the entries' tokens are to be avoided.
 fn example_avoiding(source: Str, text: Str, entries: [Text]) -> Text? {
   machine = Machine(source)
@@ -90,6 +105,12 @@ test "a separator that was read as a token stays, or is changed if it was the wr
 test "a separator isn't read as a token if another keeps the words apart" {
   expect example_avoiding("r = 'a' ('b' | ' ') 'x';", "ab", ["b", "a", " "]) == "ab"
   expect example_avoiding("r = N (N | ' ') 'x'; %token N = [0-9]+;", "0 ", ["0", " "]) == "0\n0"
+}
+
+test "an example isn't padded when its wrong token is changed" {
+  source = `row = CELL "," CELL "," CELL "\n"; %token CELL = [^,\n]+; %skip = ;`
+  expect examples_of(source) == ["", "a", "a,", "a,a", "a,a,", "a,a,a", "a,a,a\na"]
+  expect examples_of(source, [narrow("a,a", "too few cells")])[3] == "a,a\n"
 }
 
 test "an example whose changed token is exact stays, though the usual one would be padded" {

@@ -1,5 +1,5 @@
 // Helpers that the tests of several modules share. They use only what a caller could.
-import ./syntax_errors { GrammarError, Parser, Sample }
+import ./syntax_errors { Gap, GrammarError, Parser, Sample }
 
 pub fn narrow(input: Str, message: Str, entries: List<Text> = []) -> Sample {
   Sample { input, message, scope: :narrow(entries) }
@@ -26,4 +26,10 @@ pub fn complaint(source: Str, samples: [Sample] = []) -> Text {
 // Returns the example of each gap in the audit.
 pub fn examples_of(source: Str, samples: [Sample] = []) -> List<Text> {
   Parser(source, samples).audit().map(gap => gap.example else "(none)")
+}
+
+// Returns the gap at the point where a text fails.
+pub fn gap_at(parser: Parser, text: Str) -> Gap? {
+  point = (try parser.check(text)).situation.point
+  parser.audit().first_where(gap => gap.point == point)
 }

@@ -1,5 +1,5 @@
-import ./fixtures { blocks, labeled_sums, statements, sum_labels, sums }
-import ./helpers { complaint, examples_of, narrow, report }
+import ./fixtures { blocks, statements, sums }
+import ./helpers { complaint, gap_at, narrow, report }
 
 const no_semicolon = Sample { input: "let a = 1", message: "end the statement with ;" }
 const extra_bracket = Sample { input: "let a = 1);", message: "this ) closes nothing" }
@@ -304,12 +304,6 @@ test "samples that fail identically with one message are all kept, each for its 
   expect parser.audit().size == 9
 }
 
-// Returns the gap at the point where a text fails.
-fn gap_at(parser: Parser, text: Str) -> Gap? {
-  point = (try parser.check(text)).situation.point
-  parser.audit().first_where(gap => gap.point == point)
-}
-
 test "a gap gives and prints the tokens that have a message there" {
   parser = Parser(blocks, [keyword])
   gap = try gap_at(parser, "let")
@@ -343,160 +337,6 @@ test "a gap's example gets no sample's message" {
   expect gap.example == "if a \{ a"
   error = try parser.check(try gap.example)
   expect error.situation.point == gap.point and error.sample is none
-}
-
-test "a label stands where the first of its tokens would have, wherever it's defined" {
-  parser = Parser(each(labeled_sums, "{sum_labels}\n{sums}"))
-  expect report(parser, "let a = 1")
-    == `1:10: expected ";" or an operator, but found the end of the input`
-  expect report(parser, "if a let") == `1:6: expected "{" or an operator, but found "let"`
-  expect report(parser, "let a = (1;") == `1:11: expected an operator or ")", but found ";"`
-}
-
-test "the token that was found keeps its own name" {
-  parser = Parser(labeled_sums)
-  expect report(parser, "x = 1;")
-    == "1:1: expected a statement or the end of the input, but found NAME"
-  expect report(parser, "if a \{ +") == `1:8: expected a statement or "}", but found "+"`
-}
-
-test "a situation keeps the tokens that a label stands for" {
-  parser = Parser(labeled_sums)
-  error = try parser.check("let a = 1 + ;")
-  expect "{error}" == `1:13: expected a value, but found ";"`
-  expect error.situation.expected == [:literal("("), :named("NAME"), :named("NUMBER")]
-  expect "{error.situation}" == `expected "(", NAME or NUMBER, but found ";"`
-  expect parser.parse("let a = 1 + ;") fails error
-  expect report(parser, "let a 5") == `1:7: expected "=", but found NUMBER`
-}
-
-test "a label isn't used where it would offer a token that can't come next" {
-  expect report(Parser(labeled_sums), "let 5") == "1:5: expected NAME, but found NUMBER"
-  expect report(
-    Parser(labeled_sums, [Sample { input: "let", message: "give <expected>" }]),
-    "let (",
-  ) == "1:5: give NAME"
-
-  apart = "r = 'a' | 'b' C; %token C = 'c'; %label 'a letter' = 'a' 'b' C;"
-  expect report(Parser(apart), "c") == `1:1: expected "a" or "b", but found C`
-}
-
-test "a label whose tokens are never expected together is accepted, and never shown" {
-  parser = Parser("{sums}\n" + `%label "a word" = "let" NUMBER;`)
-  expect report(parser, "}") == `1:1: expected "let", "if" or the end of the input, but found "}"`
-  expect report(parser, "let a =")
-    == `1:8: expected "(", NAME or NUMBER, but found the end of the input`
-}
-
-test "commas and or go between the labels and tokens that are left" {
-  parser = Parser("r = ('a' | 'b' | 'c' | 'd' | 'e')?; %label 'x' = 'e' 'b'; %label 'y' = 'd';")
-  expect report(parser, "?")
-    == `1:1: expected "a", x, "c", y or the end of the input, but found the character "?"`
-}
-
-test "<expected> uses labels" {
-  sample = Sample { input: "let a =", message: "<expected> must follow =, not <found>" }
-  parser = Parser(labeled_sums, [sample])
-  expect report(parser, "let a =") == "1:8: a value must follow =, not the end of the input"
-  expect report(parser, "let b = *") == `1:9: a value must follow =, not "*"`
-}
-
-test "a label is written as it reads, and isn't searched for blanks" {
-  source = `r = 'a'; %label "\"<found>\" \u{e9}" = 'a';`
-  expect report(Parser(source), "") == `1:1: expected "<found>" é, but found the end of the input`
-  expect report(Parser(source, [Sample { input: "", message: "<expected>" }]), "")
-    == `1:1: "<found>" é`
-}
-
-test "a gap names its tokens, though they have a label" {
-  sample = narrow("let a = +", "<found> needs <expected> before it", ["-", "*"])
-  parser = Parser(labeled_sums, [sample])
-  expect report(parser, "let b = -") == `1:9: "-" needs a value before it`
-  expect parser.audit().size == 11 and parser.audit().map(gap => gap.point) == parser.points()
-  gap = try gap_at(parser, sample.input)
-  expect "{gap}" == "{gap.point}" + `  (has a message for "+", "-" or "*")  (try "let a =")`
-}
-
-test "a conflict is refused in the same words, with labels or without" {
-  samples = ["one", "two"].map(message => Sample { input: "let a =", message })
-  _ = Parser(each(sums, labeled_sums), samples) catch refusal {
-    expect "{refusal}".contains(`fail identically (expected "(", NAME or NUMBER, but found the end`)
-    return
-  }
-
-  panic("the samples were accepted")
-}
-
-test "an example isn't padded with spaces that would be tokens" {
-  expect examples_of(`set = "[" (CHAR ("-" CHAR)?)+ "]"; %token CHAR = [^]; %skip = ;`)
-    == ["", "[", "[a-", "[a", "[a]a"]
-  expect examples_of(`p = "x" " " "y"; %skip = ;`) == ["", "x", "x ", "x yx"]
-}
-
-test "an example isn't padded with spaces that would be part of a token" {
-  source = `p = "cp" SP WORD SP WORD; %token SP = " "+; %token WORD = [a-z]+; %skip = ;`
-  expect examples_of(source) == ["", "cp", "cp ", "cp a", "cp a ", "cp a a "]
-}
-
-test "an example isn't padded when its wrong token is changed" {
-  source = `row = CELL "," CELL "," CELL "\n"; %token CELL = [^,\n]+; %skip = ;`
-  expect examples_of(source) == ["", "a", "a,", "a,a", "a,a,", "a,a,a", "a,a,a\na"]
-  expect examples_of(source, [narrow("a,a", "too few cells")])[3] == "a,a\n"
-}
-
-test "a gap keeps a padded example if nothing keeps its tokens exactly apart" {
-  expect examples_of(`r = N " "? N "x"; %token N = [0-9]+; %skip = ;`)[2] == "0 0"
-}
-
-const mark = "\u{feff}"
-const no_statement = Sample { input: "x = 1;", message: "a statement begins with let or if" }
-
-test "a byte order mark at the start of a text is passed over" {
-  var parser = Parser(sums, [no_statement])
-  sample = Sample { input: each("{mark}let a = 1;", "{mark}"), message: "wrong" }
-  expect parser.check(sample.input) is none
-  expect parser.add(sample) fails Refusal.valid(sample)
-  expect parser.parse(sample.input).root().start() == 3
-}
-
-test "a byte order mark takes no column, though offsets count it" {
-  parser = Parser(sums, [no_statement])
-  error = try parser.check("{mark}let 1")
-  expect "{error}" == "1:5: expected NAME, but found NUMBER" and (error.start, error.end) == (7, 8)
-  expect report(parser, mark + each("x", mark)) == "1:1: a statement begins with let or if"
-}
-
-test "a byte order mark is still a stray character anywhere else, and in a sample's list" {
-  expect report(Parser(sums), "let {mark}")
-    == "1:5: expected NAME, but found the character \"{mark}\" (U+FEFF)"
-  var parser = Parser(sums, [narrow("let 1", "bad name", [mark])])
-  expect report(parser, "let {mark}") == "1:5: bad name"
-  expect parser.add(narrow("let", "no name", ["{mark}let"])) fails :bad_entry(_)
-}
-
-test "a byte order mark that the grammar matches is read as any character is" {
-  expect report(Parser(`r = "\u{feff}" "a";`), "{mark}")
-    == `1:2: expected "a", but found the end of the input`
-  expect report(Parser(`r = "a"; %skip = "\u{feff}";`), "{mark}")
-    == `1:2: expected "a", but found the end of the input`
-
-  parser = Parser(`r = "a" | "\u{feff}b";`)
-  expect parser.parse("{mark}b").root().source() == "{mark}b"
-  expect parser.parse("{mark}a").root().source() == "a"
-}
-
-test "a byte order mark at the start of a grammar is passed over" {
-  parser = Parser(mark + sums, [Sample { ..unclosed_block, scope: :general }])
-  expect parser.points() == Parser(sums).points()
-  expect report(parser, "{mark}if b \{") == "1:7: the block at 1:6 is never closed"
-  expect complaint("{mark}r = a;") == "1:5 a isn't defined"
-  expect complaint("{mark}{mark}r = 'a';") == "1:1 expected a name"
-}
-
-test "a gap keeps its example if a byte order mark is the only wrong token left" {
-  any = `%token ANY = [^\u{feff}];`
-  expect examples_of("r = ANY*; {any}") == ["{mark}{mark}"]
-  expect examples_of("r = ANY; {any}", [narrow("", "empty")])[0] == "{mark}{mark}"
 }
 
 // Here a name may have capitals, so NUMBER is one.
@@ -542,12 +382,4 @@ test "a name may be listed if it reads as a quoted token or a stray, or is a rul
   expect complaint(source, [listing([each("NUMBER", "_", "r")])]) == "accepted"
   expect complaint(sums, [listing(["NUMBER"])])
     == `the sample "}" lists "NUMBER", which isn't exactly one token`
-}
-
-test "a label can't have a token that's only there to recognize a mistake" {
-  source = "{sums}\n%token AND = '&&';\n" + `%label "an operator" = "+" "-" "*"`
-  expect complaint("{source} AND;")
-    == "9:36 no rule uses AND, so it's never expected, and its label could never be shown"
-  expect report(Parser("{source};"), "let a = 1 && 2;")
-    == `1:11: expected ";" or an operator, but found AND`
 }
