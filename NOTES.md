@@ -19,19 +19,14 @@ None.
 ### Grammars
 - A name in a grammar is made of ASCII letters, digits and `_`. Without `%skip`, just spaces, tabs, `\r` and `\n` are skipped.
 - A token that `%skip` could swallow is refused even if no rule uses it. If there are several, the refusal names one from a shortest such run.
-- Grammars are trusted, and nothing is limited. Reading `[ab]* "a"` followed by 18 of `[ab]` takes over a second and 170 MB, and each further `[ab]` doubles that. A text of 4 million open brackets takes about 800 MB.
-- A grammar with a dangling `else` is refused, since one token of lookahead doesn't settle it.
 
 ### Errors and trees
-- A point is the required item that the parser is stuck in front of, after it has passed over everything optional. So `let x = 1` and `let x = y` both stop at the `";"` of their statement, while `(1` stops at the `")"` of another rule. Two uses of the same token or rule are two points.
-- A rule that's used in several places has one set of points, and the open rules tell its callers apart.
 - A rule that could have ended before the wrong token doesn't count as open, though the tokens that would have continued it count as expected.
 - An error's `start` and `end` count bytes, and its column counts characters, including a byte order mark that a token or `%skip` matches. A line ends at `\n`, and not at a lone `\r`.
-- Each character at which no token begins is its own kind of token, so `$` and `@` can have different messages. An unclosed string is found as its opening quote. If such a character isn't ASCII, the default message gives its code point too, as in `the character "é" (U+00E9)`.
+- Each character at which no token begins is its own kind of token, so `$` and `@` can have different messages. If such a character isn't ASCII, the default message gives its code point too, as in `the character "é" (U+00E9)`.
 - In a tree, a required rule that matched nothing has an empty node, which is placed at the next token.
 
 ### Samples
-- Two samples fail identically when the point, the names of the open rules, the expected tokens and the kind of token found are all the same. How a named token is spelled doesn't count, and nor does where a rule began.
 - A sample that fails like an earlier one and has the same message is kept, and speaks for its own tokens. A conflict names the earliest of them.
 - A message may be empty. What's filled into a blank is never searched for blanks, and nor is a default message. The 40 characters of `<found>` are code points, counted before they're escaped.
 - An entry that's a token's name is accepted if it reads as that token, a quoted one or a stray character. If it isn't exactly one token, it's refused just for that.
@@ -41,7 +36,6 @@ None.
 - An example's tokens are kept apart by a space, nothing, a line break, a tab or a short text that the grammar skips: the first that works throughout, or else the first that works in each place. Mixed separators are chosen one place at a time, without going back. If no exact text is found, a separator that's read as a token or part of one will do. If the only token is a stray byte order mark, it has a second mark in front, or failing that a separator.
 - If an example would get a narrow sample's message, its wrong token is changed to one that gets none. The grammar's tokens are tried first, and then stray characters, and one that can be kept exactly apart comes before any that can't.
 - A gap has no example if that would be over 10,000 tokens, if the text that's made doesn't fail at the point, or if narrow samples speak for all that are wrong there. A longer way to the point isn't looked for, even if another text does reach it.
-- The audit works from the grammar's tokens, so it may list a point that no text reaches, as when two tokens always run together.
 
 ### Labels
 - A label's tokens are just listed, without `|`, parentheses or suffixes. Of several faults in `%label` lines, the first in the grammar's text is named.
