@@ -58,6 +58,23 @@ test "an example isn't padded with spaces that would be part of a token" {
   expect examples_of(source) == ["", "cp", "cp ", "cp a", "cp a ", "cp a a "]
 }
 
+// Each rule needs a space after its keyword, and may hold the next rule.
+fn spaced_chain(rule_count: Size) -> Text {
+  rules = List.filled_by(rule_count, n => "r{n} = 'word{n}' SP '(' SP? r{n + 1}? ')';")
+  "{rules.join("\n")}\nr{rule_count} = 'last'; %token SP = ' '+; %skip = ;"
+}
+
+test "where a space is a token, an example has only the spaces that its rules need" {
+  outer: List<Text> = ["", "word0", "word0 ", "word0 (", "word0 () "]
+  expect examples_of(spaced_chain(1)) == outer
+  expect examples_of(spaced_chain(2)) == outer + ["word0 (word1", "word0 (word1 ", "word0 (word1 ("]
+}
+
+test "where a space is a token, a narrow sample changes only its own gap's example" {
+  expect examples_of(spaced_chain(1), [narrow("word0 (", "close it")])
+    == ["", "word0", "word0 ", "word0 ((", "word0 () "]
+}
+
 test "a gap keeps a padded example if nothing keeps its tokens exactly apart" {
   expect examples_of(`r = N " "? N "x"; %token N = [0-9]+; %skip = ;`)[2] == "0 0"
 }

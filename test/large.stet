@@ -109,7 +109,9 @@ fn large_padding(rule_count: Size) {
   source = "{rules.join("\n")}\nr{rule_count} = 'last'; %token SP = ' '+; %skip = ;"
   timed("audit {rule_count} rules in which a space is a token", () => {
     parser = Parser(source) catch _ { return false }
-    parser.audit().all(gap => gap.example is some(text) and not text.contains("  "))
+    gaps = parser.audit()
+    gaps.size == 3 * rule_count + 2
+      and gaps.all(gap => gap.example is some(text) and not text.contains("  "))
   })
 }
 
