@@ -20,7 +20,7 @@ pub type ExampleWriter {
 
 // An example has to fail at `point`, and not with one of the `avoided` tokens. The `words` lead
 // there, and `is_at_end` says that they're valid input, since the point is the end of the input.
-type Goal { point: Point, avoided: read Set<Token>, words: List<Text>, is_at_end: Bool }
+type Goal { point: Point, avoided: read Set<Token>, words: List<Str>, is_at_end: Bool }
 
 pub fn ExampleWriter.new(machine: Machine) -> ExampleWriter {
   claim identical(result.machine, machine)
@@ -46,7 +46,7 @@ pub fn ExampleWriter.failing_at(self, point: Point, avoided: Set<Token> = Set())
   claim if result is some(text) { @fails_avoiding(text, point, avoided) }
 
   node = try @nodes.get(point)
-  words = (try @routes.kinds_before(node)).map(kind => @spellings[kind])
+  words = (try @routes.kinds_before(node)).map(kind => @spellings[kind][..])
   goal = Goal { point, avoided, words, is_at_end: node == @machine.grammar.end_node() }
   usual = @usual_text(goal)
   if usual is some(text) and @is_exact(text, goal) { return text }
@@ -70,8 +70,8 @@ fn ExampleWriter.usual_text(self, goal: Goal) -> Text? {
   claim if result is some(text) { @fails_avoiding(text, goal.point, goal.avoided) }
 
   // An input that just stops is wrong everywhere but at the end, where any word is wrong.
-  endings: List<List<Text>> = if goal.is_at_end {
-    @short_words().filter(word => not word.is_empty()).map(word => [word])
+  endings: List<List<Str>> = if goal.is_at_end {
+    @short_words().filter(word => not word.is_empty()).map(word => [word[..]])
   } else {
     [[]]
   }
@@ -91,7 +91,7 @@ fn ExampleWriter.change_wrong_token(self, first: Str, stuck: Situation, goal: Go
   _ = @machine.run(first, event => if event is :consumed(lexeme) { consumed_to = lexeme.end })
   wrong_words = @words_except(goal.avoided.union(Set.of(stuck.expected)))
   for word in wrong_words {
-    parts = [copy first[..consumed_to], word].filter(part => not part.is_empty())
+    parts = [first[..consumed_to], word[..]].filter(part => not part.is_empty())
     changed = @joiner.join(parts, text => @fails_on(text, word, goal.point))
     if changed is not none { return changed }
   }

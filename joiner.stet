@@ -1,5 +1,6 @@
 // Joins words into a text, where a word is a spelling of one token. Words may run together, and a
-// separator may be read as a token or part of one, so several ways are tried.
+// separator may be read as a token or part of one, so several ways are tried. The words are
+// borrowed, so that making a list of them for each try doesn't copy every spelling.
 import ./lexer { Footprints }
 import ./machine { Machine }
 import ./tokens { byte_order_mark }
@@ -18,9 +19,9 @@ pub fn Joiner.new(machine: Machine) -> Joiner {
 // separator throughout is preferred, since that's easier to read and quicker to find.
 pub fn Joiner.join(
   self,
-  words: [Text],
+  words: [Str],
   suits: pure fn(Str) -> Bool,
-  endings: [List<Text>] = [[]],
+  endings: [List<Str>] = [[]],
 ) -> Text? {
   claim if result is some(text) { suits(text) }
 
@@ -42,7 +43,7 @@ pub fn Joiner.join(
 }
 
 // Returns a text that reads as just the words.
-pub fn Joiner.join_exactly(self, words: [Text]) -> Text? {
+pub fn Joiner.join_exactly(self, words: [Str]) -> Text? {
   if @join(words, text => @reads_as(words, text)) is some(text) { return text }
 
   // A stray byte order mark is only found if something comes before it, even just another one.
@@ -53,8 +54,8 @@ pub fn Joiner.join_exactly(self, words: [Text]) -> Text? {
 
 // Follows each word with the first separator that keeps it apart. It works backward, because where
 // a token ends depends on all that comes after it.
-pub fn Joiner.join_apart(self, words: [Text]) -> Text? {
-  var text = try words.last()
+pub fn Joiner.join_apart(self, words: [Str]) -> Text? {
+  var text: Text = try words.last()
   for word in reverse words[..words.size - 1] {
     text = word + (try @separators.first_where(each => @keeps_apart(word, each, text))) + text
   }
@@ -69,10 +70,10 @@ fn Joiner.keeps_apart(self, word: Str, separator: Str, rest: Str) -> Bool {
     and @machine.lexeme_at(text, word.size, edit footprints).start == text.size - rest.size
 }
 
-fn Joiner.reads_as(self, words: [Text], text: Str) -> Bool { @rest_after(words, text) == "" }
+fn Joiner.reads_as(self, words: [Str], text: Str) -> Bool { @rest_after(words, text) == "" }
 
 // If a text's first tokens are spelled just as the words are, returns it from the next token on.
-pub fn Joiner.rest_after(self, words: [Text], text: Str) -> Str? {
+pub fn Joiner.rest_after(self, words: [Str], text: Str) -> Str? {
   var footprints = Footprints {}
   var next = @machine.lexeme_at(text, @machine.origin(text), edit footprints)
   for word in words {
